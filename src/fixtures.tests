@@ -1,0 +1,44 @@
+// Small books of holdings for tests, with so few clients and categories that they often coincide.
+import ./money { Chf }
+import ./sample { Holding, Plan }
+
+pub type Owner = ann | bo | cy
+pub type Category = bonds | cash
+pub type Centimes = Int where -40 <= it <= 40
+pub data Position { owner: Owner, category: Category, centimes: Centimes }
+
+pub type SmallInterval = Int where 1 <= it <= 50
+
+pub data SmallPlan {
+  interval: SmallInterval,
+  negative_interval: SmallInterval,
+  zero_every: SmallInterval?,
+} where negative_interval <= interval
+
+pub fn holding(client_id: Str, id: Str, value: Chf, category: Str = "cash") -> Holding {
+  Holding { client_id, id, category, description: "Holding {id}", quantity: "", value }
+}
+
+// Gives each position an id of its own.
+pub fn holdings_of(positions: [Position]) -> List<Holding> {
+  var holdings = List<Holding>()
+  for at, position in positions {
+    holdings.push(
+      holding(position.owner.name, "H{at}", Chf.units(position.centimes), position.category.name)
+    )
+  }
+
+  holdings
+}
+
+pub fn plans_of(bonds: SmallPlan, cash: SmallPlan) -> Map<Text, Plan> {
+  Map.of_pairs([("bonds", plan_of(bonds)), ("cash", plan_of(cash))])
+}
+
+fn plan_of(plan: SmallPlan) -> Plan {
+  Plan {
+    interval: Chf.units(plan.interval),
+    negative_interval: Chf.units(plan.negative_interval),
+    zero_every: plan.zero_every,
+  }
+}
