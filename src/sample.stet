@@ -57,10 +57,28 @@ pub fn start_key(seed: Str, category: Str, stratum: Stratum) -> Text {
 }
 
 fn step_through(holdings: [Holding], points: Stride?) -> List<Line> {
+  claim result.map(line => line.holding) == holdings
+  claim every at, line in result {
+    line.before == holdings[..at].sum(holding => holding.weight())
+      and line.after == line.before + line.holding.weight()
+  }
+
+  // A holding is selected exactly when its step passes a point.
+  claim every line in result {
+    line.is_selected()
+      == (points is some(grid) and any number: Int {
+        number >= 0 and line.before < point(grid, number) <= line.after
+      })
+  }
+
+  claim every line in result {
+    if points is some(grid) and line.holding.weight() >= grid.interval { line.is_selected() }
+  }
+
   var lines = List<Line>(), total = 0
   for holding in holdings {
     after = total + holding.weight()
-    hits = if points is some(every_point) { every_point.hits(total, after) } else { 0 }
+    hits = if points is some(grid) { grid.hits(total, after) } else { 0 }
     lines.push(Line { holding, before: total, after, hits })
     total = after
   }
@@ -68,10 +86,55 @@ fn step_through(holdings: [Holding], points: Stride?) -> List<Line> {
   lines
 }
 
+// Whether a holding, or an overdraft, is at least as large as the interval that its plan gives it.
+spec fn is_large(holding: Holding, plans: Map<Text, Plan>) -> Bool {
+  plans.get(holding.category) is some(plan)
+    and (holding.value >= plan.interval or holding.value <= -plan.negative_interval)
+}
+
+spec fn selects(walk: Walk, holding: Holding) -> Bool {
+  any line in walk.lines { line.holding == holding and line.hits > 0 }
+}
+
+// The category and stratum whose walk a holding belongs in.
+fn group_of(holding: Holding) -> (Text, Stratum) { (holding.category, stratum_of(holding)) }
+
+fn walk_group(
+  group: (Text, Stratum),
+  members: [Holding],
+  plans: Map<Text, Plan>,
+  seed: Str,
+) -> Walk {
+  claim every holding in members {
+    if group_of(holding) == group and is_large(holding, plans) { selects(result, holding) }
+  }
+
+  claim result.lines.size == members.size
+  claim result.lines.sum(line => line.holding.value.units)
+    == members.sum(holding => holding.value.units)
+
+  (category, stratum) = group
+  plan = plans.get(category) else panic("every category has a plan")
+  key = start_key(seed, category, stratum)
+  points = plan.interval_for(stratum).map(interval => Stride.from_key(key, interval))
+  Walk { category, stratum, stride: points, lines: step_through(members, points) }
+}
+
 // Returns a walk for each stratum that has holdings, in order of category and then of stratum.
 // Within a walk, holdings go by client id and then holding id, so the input's order doesn't matter.
 // Every category needs a plan, and the sum of the weights has to fit in an Int.
 pub fn draw(holdings: [Holding], plans: Map<Text, Plan>, seed: Str) -> List<Walk> {
+  claim every holding in holdings {
+    if is_large(holding, plans) {
+      any walk in result { selects(walk, holding) }
+    }
+  }
+
+  // The walks hold as many holdings as were given, and as much value.
+  claim result.sum(walk => walk.lines.size) == holdings.size
+  claim result.sum(walk => walk.lines.sum(line => line.holding.value.units))
+    == holdings.sum(holding => holding.value.units)
+
   ordered = holdings.sorted_by(
     holding => (
       holding.category[..],
@@ -80,13 +143,35 @@ pub fn draw(holdings: [Holding], plans: Map<Text, Plan>, seed: Str) -> List<Walk
       holding.id[..],
     )
   )
-  groups = ordered.group_by(holding => (holding.category, stratum_of(holding)))
+  groups = ordered.chunks_by(group_of)
+  proof sum_by_pieces(ordered, groups, holding => holding.value.units)
+  prove ordered.sum(holding => holding.value.units) == holdings.sum(holding => holding.value.units)
+  prove groups.flat_map(members => members) == ordered
+  prove groups.sum(members => members.size) == holdings.size
+  prove groups.sum(members => members.sum(holding => holding.value.units))
+    == holdings.sum(holding => holding.value.units)
+  prove every holding in holdings { ordered.has(holding) }
+  prove every holding in ordered {
+    any members in groups { members.has(holding) }
+  }
+
+  prove every members in groups {
+    members.size > 0 and every holding in members { group_of(holding) == group_of(members[0]) }
+  }
+
   var walks = List<Walk>()
-  for (category, stratum), members in groups {
-    plan = plans.get(category) else panic("every category has a plan")
-    points = plan.interval_for(stratum)
-      .map(interval => Stride.from_key(start_key(seed, category, stratum), interval))
-    walks.push(Walk { category, stratum, stride: points, lines: step_through(members, points) })
+  for at, members in groups {
+    invariant walks.size == at
+    invariant walks.sum(walk => walk.lines.size) == groups[..at].sum(done => done.size)
+    invariant walks.sum(walk => walk.lines.sum(line => line.holding.value.units))
+      == groups[..at].sum(done => done.sum(holding => holding.value.units))
+    invariant every done in 0..at {
+      every holding in groups[done] {
+        if is_large(holding, plans) { selects(walks[done], holding) }
+      }
+    }
+
+    walks.push(walk_group(group_of(members[0]), members, plans, seed))
   }
 
   walks
