@@ -1,0 +1,53 @@
+// Reads the CSV files that auditors supply, and says where a mistake is.
+import csv
+import unicode
+
+// A mistake in an input file. It never quotes a name, an address or an amount.
+pub data Mistake { line: Int, message: Text }
+
+// One row of a file, whose cells are found by their column's name.
+pub type Row { reader: read csv.Reader }
+
+pub fn Row.line(self) -> Int { @reader.line }
+
+pub fn Row.mistake(self, message: Str) -> Mistake { Mistake { line: @line(), message } }
+
+// The cell without the spaces around it. It's empty if the file has no such column.
+pub fn Row.cell(self, column: Str) -> Text { unicode.trim(@reader.get(column) else "") }
+
+pub fn Row.filled_cell(self, column: Str) -> Text {
+  text = @cell(column)
+  if text.is_empty() { fail @mistake("{column} is empty") }
+  text
+}
+
+// Passes on each row after the header, which has to name all of `columns`. Rows whose cells are all
+// empty are left out, since spreadsheets add them at the end.
+pub fn each_row(file: [u8], columns: [Str], handle: fn(Row) fails Mistake) fails Mistake {
+  text = file.utf8() else fail not_utf8(file)
+  {
+    var reader = csv.named_reader(text, csv.guess_separator(text))
+    reader.rename_columns(name => unicode.trim(name).lower_ascii())
+    for column in columns {
+      if not reader.names.any(name => name == column) {
+        fail Mistake { line: 1, message: "there's no column named {column}" }
+      }
+    }
+
+    while reader.next() {
+      if reader.row.any(cell => not cell.is_blank()) { handle(Row { reader }) }
+    }
+  } catch csv.ParseError(e) {
+    fail Mistake { line: e.line, message: "{e.kind.message()}" }
+  }
+}
+
+fn not_utf8(file: [u8]) -> Mistake {
+  var line = 1
+  for text in file.split('\n') {
+    if text.utf8() is none { break }
+    line += 1
+  }
+
+  Mistake { line, message: "this isn't UTF-8, so save the file as CSV UTF-8" }
+}

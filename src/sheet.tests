@@ -1,0 +1,25 @@
+fn read_names(file: [u8]) -> List<Text> {
+  var names = List<Text>()
+  each_row(file, ["id", "name"], row => names.push("{row.line()}: {row.filled_cell("name")}"))
+  names
+}
+
+test "columns are found by name, between commas or semicolons" {
+  expect read_names("id,name\n1,Ann\n2,\"Bo, Jr\"\n") == ["2: Ann", "3: Bo, Jr"]
+  expect read_names("\u{feff}Name ;extra;ID\r\n Zoë\u{a0};a,b;1\r\n;;\r\n") == ["2: Zoë"]
+  expect read_names("id,name\n").is_empty()
+}
+
+test "a mistake comes with its line" {
+  expect read_names("") fails Mistake { line: 1, message: "there's no column named id" }
+  expect read_names("id,nom\n") fails Mistake { line: 1, message: "there's no column named name" }
+  expect read_names("id,name\n1,\"a\nb\"\n2, \n") fails Mistake {
+    line: 4,
+    message: "name is empty",
+  }
+
+  expect read_names("id,name\n1,Ann\n2\n") fails Mistake { line: 3, .. }
+  expect read_names("id,name\n1,Ann,x\n") fails Mistake { line: 2, .. }
+  expect read_names("id,name,Name\n") fails Mistake { line: 1, .. }
+  expect read_names(concat(["id,name\n1,Z", [0xfc], "rich\n"])) fails Mistake { line: 2, .. }
+}
