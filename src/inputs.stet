@@ -1,0 +1,84 @@
+// Reads and checks the auditors' files. Any mistake stops the run, since skipping a row would
+// change the sample.
+import ./money { Chf }
+import ./sample { Holding, Plan, PositiveChf }
+import ./sheet { Row }
+import ./stride
+
+pub fn read_plans(file: [u8]) -> Map<Text, Plan> {
+  var plans = Map<Text, Plan>()
+  sheet.each_row(file, ["category", "interval", "negative_interval", "zero_every"], row => {
+    category = row.filled_cell("category")
+    if plans.has(category) { fail row.mistake("this category already has a plan") }
+    plans[category] = read_plan(row)
+  })
+
+  plans
+}
+
+fn read_plan(row: Row) -> Plan {
+  interval = read_interval(row, "interval")
+  negative_interval = if row.cell("negative_interval").is_empty() {
+    interval
+  } else {
+    read_interval(row, "negative_interval")
+  }
+
+  if negative_interval > interval {
+    fail row.mistake("negative_interval is above interval, so a large overdraft could be missed")
+  }
+
+  Plan { interval, negative_interval, zero_every: read_zero_every(row) }
+}
+
+fn read_interval(row: Row, column: Str) -> PositiveChf {
+  PositiveChf.of(read_amount(row, column)) else fail row.mistake("{column} has to be above zero")
+}
+
+fn read_zero_every(row: Row) -> stride.Interval? {
+  text = row.cell("zero_every")
+  if text == "none" { return none }
+  if text.to_int() is some(number) and number >= 1 { return number }
+  fail row.mistake("zero_every has to be a whole number from 1 up, or none")
+}
+
+fn read_amount(row: Row, column: Str) -> Chf {
+  money.parse(row.cell(column))
+    else fail row.mistake("{column} has to be an amount such as 1234.50 or -1'234.50")
+}
+
+// What this returns can be drawn from: every category has a plan, and no total can overflow.
+pub fn read_holdings(file: [u8], plans: Map<Text, Plan>) -> List<Holding> {
+  var holdings = List<Holding>(), first_lines = Map<(Text, Text), Int>(), gross: i128 = 0
+  sheet.each_row(file, ["client_id", "holding_id", "category", "description", "value_chf"], row => {
+    holding = read_holding(row)
+    if not plans.has(holding.category) {
+      fail row.mistake("the plan has no category {holding.category}")
+    }
+
+    first_line = first_lines.get_or_insert((holding.client_id, holding.id), row.line())
+    if first_line != row.line() {
+      fail row.mistake("line {first_line} has the same client_id and holding_id")
+    }
+
+    gross += i128(holding.value.units).abs()
+    if gross > Int.max_value() {
+      fail row.mistake("the values up to here are too large to add up")
+    }
+
+    holdings.push(holding)
+  })
+
+  holdings
+}
+
+fn read_holding(row: Row) -> Holding {
+  Holding {
+    client_id: row.filled_cell("client_id"),
+    id: row.filled_cell("holding_id"),
+    category: row.filled_cell("category"),
+    description: row.filled_cell("description"),
+    quantity: row.cell("quantity"),
+    value: read_amount(row, "value_chf"),
+  }
+}

@@ -1,0 +1,66 @@
+import ./sheet { Mistake }
+
+fn plans(rows: Str) -> Map<Text, Plan> {
+  read_plans("category,interval,negative_interval,zero_every\n{rows}")
+}
+
+fn holdings(rows: Str) -> List<Holding> {
+  read_holdings("client_id,holding_id,category,description,value_chf\n{rows}", plans("cash,1,,1"))
+}
+
+test "a plan is read" {
+  found = plans("cash,50'000,,none\nbonds,100,0.01,5\n")
+  expect found.get("cash") == Plan { interval: 50_000, negative_interval: 50_000, zero_every: none }
+  expect found.get("bonds") == Plan { interval: 100, negative_interval: 0.01, zero_every: 5 }
+}
+
+test "a plan that can't be followed is refused" {
+  row = each(
+    "a,0,,1",
+    "a,-5,,1",
+    "a,,,1",
+    "a,5,0,1",
+    "a,5,5.01,1",
+    "a,5,,0",
+    "a,5,,",
+    "a,5,,1.5",
+    ",5,,1",
+    "cash,5,,1",
+  )
+  expect plans("cash,5,,1\n{row}") fails Mistake { line: 3, .. }
+}
+
+test "holdings are read, and two clients may use one holding id" {
+  expect holdings("ann,H1,cash,Account,-1'000.5\nbo,H1,cash,Account,0\n").map(held => held.value)
+    == [-1000.50, 0]
+  file = "client_id,holding_id,category,description,quantity,value_chf\nann,H1,cash,Account,USD 9,8"
+  expect read_holdings(file, plans("cash,1,,1")) == [
+    Holding {
+      client_id: "ann",
+      id: "H1",
+      category: "cash",
+      description: "Account",
+      quantity: "USD 9",
+      value: 8,
+    },
+  ]
+}
+
+test "a holding that would spoil the draw is refused" {
+  (row, message) = each(
+    ("ann,H1 ,cash,Again,2", "line 2 has the same client_id and holding_id"),
+    ("ann,H2,Cash,Account,2", "the plan has no category Cash"),
+    (",H2,cash,Account,2", "client_id is empty"),
+    ("ann,H2,cash,Account,", "value_chf has to be an amount such as 1234.50 or -1'234.50"),
+    ("ann,H2,cash,Account,92233720368547758.07", "the values up to here are too large to add up"),
+    ("ann,H2,cash,Account,-92233720368547758.08", "the values up to here are too large to add up"),
+  )
+  expect holdings("ann,H1,cash,Account,-0.01\n{row}") fails Mistake { line: 3, message: said }
+    and said == message
+}
+
+test "the largest total that's accepted can be drawn from" {
+  largest = holdings("ann,H1,cash,A,0.07\nann,H2,cash,B,92233720368547758\n")
+  walks = sample.draw(largest, plans("cash,0.01,,1"), "seed")
+  expect walks[0].lines.sum(line => line.hits) == Int.max_value()
+}
