@@ -1,4 +1,5 @@
 // Small books of holdings for tests, with so few clients and categories that they often coincide.
+import csv
 import ./money { Chf }
 import ./sample { Holding, Plan }
 
@@ -42,3 +43,6 @@ fn plan_of(plan: SmallPlan) -> Plan {
     zero_every: plan.zero_every,
   }
 }
+
+// A written sheet's rows after its header, without the quotes that the writer may put around cells.
+pub fn rows_of(sheet: Str) -> List<Text> { csv.rows(sheet, ';')[1..].map(cells => cells.join(";")) }

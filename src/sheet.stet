@@ -1,4 +1,4 @@
-// Reads the CSV files that auditors supply, and says where a mistake is.
+// Reads the CSV files that auditors supply, and writes the ones that they get back.
 import csv
 import unicode
 
@@ -51,3 +51,18 @@ fn not_utf8(file: [u8]) -> Mistake {
 
   Mistake { line, message: "this isn't UTF-8, so save the file as CSV UTF-8" }
 }
+
+// Writes a sheet that opens in a Swiss spreadsheet: UTF-8 with a byte-order mark, and semicolons.
+pub type Writer { out: csv.Writer }
+
+// The columns of `words` come first. A cell in one of them gets a ' in front if a spreadsheet would
+// turn it into a number, as it would 007. So does a cell in any column that could run as a formula.
+pub fn Writer.new(words: [Text], figures: [Text]) -> Writer {
+  var out = csv.Writer.for_people(';', List.filled(words.size, csv.ColumnFormat.words))
+  out.write_row(words + figures)
+  Writer { out }
+}
+
+pub fn Writer.add_row(edit self, cells: [Text]) { @out.write_row(cells) }
+
+pub fn Writer.finish(edit self) -> Text { "\u{feff}{@out.take_text()}" }

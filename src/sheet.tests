@@ -23,3 +23,9 @@ test "a mistake comes with its line" {
   expect read_names("id,name,Name\n") fails Mistake { line: 1, .. }
   expect read_names(concat(["id,name\n1,Z", [0xfc], "rich\n"])) fails Mistake { line: 2, .. }
 }
+
+test "a spreadsheet won't run or change what's written" {
+  var out = Writer.new(words: ["id", "name"], figures: ["value"])
+  out.add_row(["007", "=1+1", "-5.00"])
+  expect out.finish().replace("\"", "") == "\u{feff}id;name;value\r\n'007;'=1+1;-5.00\r\n"
+}
