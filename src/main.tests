@@ -1,0 +1,81 @@
+// These tests run the real main on a simulated machine.
+import server/scenarios {
+  CommandResult, check_all_or_nothing, check_concurrent, read_file, run_command, write_file,
+}
+import ./fixtures { rows_of }
+
+const plan_file = "category,interval,negative_interval,zero_every\ncash,1000000,10,none\n"
+
+// Ann's first holding and Bo's overdraft are sure to be selected, and the rest all but sure not to.
+const holdings_file = """
+  client_id,holding_id,category,description,quantity,value_chf
+  ann,A1,cash,Savings account,,1'000'000.00
+  ann,A2,cash,Dollar account,USD 0.02,0.01
+  bo,B1,cash,Overdraft,,-10
+  cy,C1,cash,Closed account,,0
+  """
+
+const command = "--holdings holdings --plan plan"
+
+fn with_tool(scene: fn()) {
+  files: [(Str, [u8])] = [("holdings", holdings_file), ("plan", plan_file)]
+  scenarios.run(main, autostart: false, files: files, scene)
+}
+
+fn saved(path: Str) -> Text { read_file(path) else panic("{path} wasn't saved") }
+
+test "a draw is saved and summed up" with scenarios {
+  with_tool(() => {
+    expect run_command("{command} --seed 1 --out pack")
+      == CommandResult { stdout: "Sampled 2 of 4 holdings, CHF 999'990.00 of 999'990.01.\n" }
+    expect rows_of(saved("pack/worksheet.csv")).size == 4
+    expect rows_of(saved("pack/reconciliation.csv")).last()
+      == ";total;4;2;2;999990.01;999990.00;0.01"
+  })
+}
+
+test "a mistake names its file and line, and nothing is saved" with scenarios {
+  with_tool(() => {
+    write_file("holdings", "{holdings_file}\ncy,C2,gold,Bar,,5")
+    expect run_command("{command} --seed 1 --out pack") == CommandResult {
+      exit_code: 1,
+      stderr: "letterpack: holdings: line 6: the plan has no category gold\n",
+    }
+
+    expect read_file("pack/worksheet.csv") is none
+  })
+}
+
+test "a wrong option or a missing file exits with 2" with scenarios {
+  with_tool(() => {
+    expect run_command("{command} --out pack").exit_code == 2
+    expect run_command("{command} --seed= --out pack").exit_code == 2
+    expect run_command("{command.replace("plan plan", "plan gone")} --seed 1 --out pack")
+      == CommandResult { exit_code: 2, stderr: "letterpack: gone: no such file or folder\n" }
+  })
+}
+
+test "an earlier pack is never replaced" with scenarios {
+  with_tool(() => {
+    expect run_command("{command} --seed 1 --out pack").exit_code == 0
+    first = saved("pack/worksheet.csv")
+    expect run_command("{command} --seed 2 --out pack") == CommandResult {
+      exit_code: 3,
+      stderr: "letterpack: can't save the pack: \"pack\": it already exists\n",
+    }
+
+    expect saved("pack/worksheet.csv") == first
+  })
+}
+
+test "whatever fails, the pack is whole or isn't there" with scenarios {
+  with_tool(() => check_all_or_nothing("{command} --seed 1 --out pack"))
+}
+
+test "two draws into one folder are never mixed" with scenarios {
+  with_tool(
+    () => check_concurrent("{command} --seed 1 --out pack", "{command} --seed 2 --out pack", busy: [
+      "busy",
+    ])
+  )
+}

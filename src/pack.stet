@@ -1,0 +1,31 @@
+// Everything that one draw produces, and the files that it's saved as.
+import ./money
+import ./sample { Holding, Plan, Walk }
+import ./totals { Totals }
+import ./worksheets
+
+pub type Pack { pub readonly walks: List<Walk>, pub readonly totals: Totals }
+
+pub fn Pack.new(holdings: [Holding], plans: Map<Text, Plan>, seed: Str) -> Pack {
+  // The sampled and unsampled parts add up to the holdings that were given.
+  claim result.totals.sampled.count + result.totals.unsampled.count == holdings.size
+  claim result.totals.sampled.value.units + result.totals.unsampled.value.units
+    == holdings.sum(holding => holding.value.units)
+
+  walks = sample.draw(holdings, plans, seed)
+  overall = totals.of_walks(walks)
+  Pack { walks, totals: overall }
+}
+
+// Passes on each file's name and contents, one at a time.
+pub fn Pack.each_file<E>(self, save: fn(Str, Str) fails E) fails E {
+  save("worksheet.csv", worksheets.worksheet(@walks))
+  save("reconciliation.csv", worksheets.reconciliation(@walks, @totals))
+}
+
+// What's printed after a run. It names no client.
+pub fn Pack.summary(self) -> Text {
+  sampled = money.for_people(@totals.sampled.value)
+  whole = money.for_people(@totals.whole.value)
+  "Sampled {@totals.sampled.count} of {@totals.whole.count} holdings, CHF {sampled} of {whole}."
+}
