@@ -1,7 +1,8 @@
 // Small books of holdings for tests, with so few clients and categories that they often coincide.
 import csv
+import ./mailing { Client }
 import ./money { Chf }
-import ./sample { Holding, Plan }
+import ./sample { Holding, Line, Plan }
 
 pub type Owner = ann | bo | cy
 pub type Category = bonds | cash
@@ -46,3 +47,23 @@ fn plan_of(plan: SmallPlan) -> Plan {
 
 // A written sheet's rows after its header, without the quotes that the writer may put around cells.
 pub fn rows_of(sheet: Str) -> List<Text> { csv.rows(sheet, ';')[1..].map(cells => cells.join(";")) }
+
+pub fn line(client_id: Str, id: Str, value: Chf, hits: Int) -> Line {
+  Line { holding: holding(client_id, id, value), before: 0, after: 0, hits }
+}
+
+// Instructions for every Owner.
+pub fn clients_of(no_mail: [Owner]) -> Map<Text, Client> {
+  var clients = Map<Text, Client>()
+  for owner in Owner.all {
+    clients[owner.name] = Client {
+      name: "Name of {owner.name}",
+      address: ["Street of {owner.name}", "8001 Zürich"],
+      language: :en,
+      mail: if no_mail.has(owner) { :no_mail } else { :send },
+      note: "Note on {owner.name}",
+    }
+  }
+
+  clients
+}

@@ -1,0 +1,105 @@
+// Decides who gets a letter and who is followed up, once the sample has been drawn.
+import ./sample { Line }
+
+pub type Language = de | fr | it | en
+pub type Mail = send | no_mail
+
+// A client's mailing instructions. The note is for the auditors, and never goes in a letter.
+pub data Client { name: Text, address: List<Text>, language: Language, mail: Mail, note: Text }
+
+// All that one selected client holds, whether it was sampled or not.
+pub type Statement {
+  pub readonly client_id: Text,
+  pub readonly client: Client,
+  pub readonly lines: List<Line>,
+}
+  claim every line in @lines { line.holding.client_id == @client_id }
+
+// Both lists are in order of client id.
+pub type Mailing { pub readonly letters: List<Statement>, pub readonly follow_ups: List<Statement> }
+  claim every letter in @letters { letter.client.mail is :send }
+  claim every follow_up in @follow_ups { follow_up.client.mail is :no_mail }
+
+spec fn is_selected(client_id: Str, lines: [Line]) -> Bool {
+  any line in lines { line.holding.client_id == client_id and line.hits > 0 }
+}
+
+// Whether a statement is for a selected client, with that client's instructions and every holding.
+spec fn is_due(statement: Statement, lines: [Line], clients: Map<Text, Client>) -> Bool {
+  is_selected(statement.client_id, lines)
+    and clients.get(statement.client_id) == statement.client
+    and statement.lines == lines.filter(line => line.holding.client_id == statement.client_id)
+}
+
+spec fn count_for(client_id: Str, statements: [Statement]) -> Int {
+  statements.count(statement => statement.client_id == client_id)
+}
+
+fn statements_of(lines: [Line], clients: Map<Text, Client>) -> List<Statement> {
+  claim every statement in result { is_due(statement, lines, clients) }
+  claim every line in lines {
+    if line.hits > 0 { count_for(line.holding.client_id, result) == 1 }
+  }
+
+  var statements = List<Statement>()
+  by_client = lines.group_by(line => line.holding.client_id)
+  for client_id, own in by_client {
+    invariant every id: Text {
+      count_for(id, statements)
+        == if not _rest.has(id)
+            and by_client.get(id) is some(done)
+            and done.any(line => line.hits > 0) {
+              1
+            } else {
+              0
+            }
+    }
+
+    if own.any(line => line.is_selected()) {
+      client = clients.get(client_id) else panic("every client has mailing instructions")
+      statements.push(Statement { client_id, client, lines: own })
+    }
+  }
+
+  prove every line in lines {
+    by_client.get(line.holding.client_id) is some(own) and own.has(line)
+  }
+
+  prove every line in lines {
+    if line.hits > 0 { count_for(line.holding.client_id, statements) == 1 }
+  }
+
+  statements.sort_by(statement => statement.client_id[..])
+  statements
+}
+
+// Every client in `lines` needs an entry in `clients`.
+pub fn Mailing.new(lines: [Line], clients: Map<Text, Client>) -> Mailing {
+  // Nobody is asked in a selected client's place.
+  claim every letter in result.letters { is_due(letter, lines, clients) }
+  claim every follow_up in result.follow_ups { is_due(follow_up, lines, clients) }
+
+  // No selected client is dropped, or asked twice.
+  claim every line in lines {
+    if line.hits > 0 {
+      count_for(line.holding.client_id, result.letters)
+          + count_for(line.holding.client_id, result.follow_ups)
+        == 1
+    }
+  }
+
+  var letters = List<Statement>(), follow_ups = List<Statement>()
+  statements = statements_of(lines, clients)
+  for at, statement in statements {
+    invariant every id: Text {
+      count_for(id, letters) + count_for(id, follow_ups) == count_for(id, statements[..at])
+    }
+
+    match statement.client.mail {
+      :send => letters.push(statement)
+      :no_mail => follow_ups.push(statement)
+    }
+  }
+
+  Mailing { letters, follow_ups }
+}
