@@ -1,5 +1,7 @@
 // Reads and checks the auditors' files. Any mistake stops the run, since skipping a row would
 // change the sample.
+import unicode
+import ./mailing { Client, Language, Mail }
 import ./money { Chf }
 import ./sample { Holding, Plan, PositiveChf }
 import ./sheet { Row }
@@ -47,13 +49,48 @@ fn read_amount(row: Row, column: Str) -> Chf {
     else fail row.mistake("{column} has to be an amount such as 1234.50 or -1'234.50")
 }
 
-// What this returns can be drawn from: every category has a plan, and no total can overflow.
-pub fn read_holdings(file: [u8], plans: Map<Text, Plan>) -> List<Holding> {
+pub fn read_clients(file: [u8]) -> Map<Text, Client> {
+  var clients = Map<Text, Client>()
+  sheet.each_row(file, ["client_id", "name", "address", "language", "mail"], row => {
+    client_id = row.filled_cell("client_id")
+    if clients.has(client_id) { fail row.mistake("this client already has instructions") }
+    clients[client_id] = read_client(row)
+  })
+
+  clients
+}
+
+fn read_client(row: Row) -> Client {
+  // There's no default, since a letter that's sent against a client's wishes can't be taken back.
+  mail = Mail.from_name(row.cell("mail")) else fail row.mistake("mail has to be send or no_mail")
+  language_code = row.cell("language").lower_ascii()
+  language = Language.from_name(if language_code.is_empty() { "en" } else { language_code })
+    else fail row.mistake("language has to be de, fr, it or en, or empty for English")
+  address = row.cell("address")
+    .lines()
+    .map(line => Text(unicode.trim(line)))
+    .filter(line => not line.is_empty())
+  if mail is :send and address.is_empty() { fail row.mistake("address is empty, but mail is send") }
+  Client { name: row.filled_cell("name"), address, language, mail, note: row.cell("note") }
+}
+
+// What this returns can be drawn from: every category has a plan, and no total can overflow. Even a
+// client who won't be selected needs instructions, so that trying another seed never gets past a
+// gap.
+pub fn read_holdings(
+  file: [u8],
+  plans: Map<Text, Plan>,
+  clients: Map<Text, Client>,
+) -> List<Holding> {
   var holdings = List<Holding>(), first_lines = Map<(Text, Text), Int>(), gross: i128 = 0
   sheet.each_row(file, ["client_id", "holding_id", "category", "description", "value_chf"], row => {
     holding = read_holding(row)
     if not plans.has(holding.category) {
       fail row.mistake("the plan has no category {holding.category}")
+    }
+
+    if not clients.has(holding.client_id) {
+      fail row.mistake("this client has no mailing instructions")
     }
 
     first_line = first_lines.get_or_insert((holding.client_id, holding.id), row.line())

@@ -1,3 +1,4 @@
+import ./fixtures { clients_of }
 import ./sheet { Mistake }
 
 fn plans(rows: Str) -> Map<Text, Plan> {
@@ -5,7 +6,11 @@ fn plans(rows: Str) -> Map<Text, Plan> {
 }
 
 fn holdings(rows: Str) -> List<Holding> {
-  read_holdings("client_id,holding_id,category,description,value_chf\n{rows}", plans("cash,1,,1"))
+  read_holdings(
+    "client_id,holding_id,category,description,value_chf\n{rows}",
+    plans("cash,1,,1"),
+    clients_of([]),
+  )
 }
 
 test "a plan is read" {
@@ -30,11 +35,42 @@ test "a plan that can't be followed is refused" {
   expect plans("cash,5,,1\n{row}") fails Mistake { line: 3, .. }
 }
 
+fn clients(rows: Str) -> Map<Text, Client> {
+  read_clients("client_id,name,address,language,mail,note\n{rows}")
+}
+
+test "mailing instructions are read" {
+  found =
+    clients("ann,Ann Roth,\"Seeweg 1 \r\n\r\n8001 Zürich\",DE,send,\nbo,Bo,,,no_mail,Ask Mr Frei")
+  expect found.get("ann") == Client {
+    name: "Ann Roth",
+    address: ["Seeweg 1", "8001 Zürich"],
+    language: :de,
+    mail: :send,
+    note: "",
+  }
+
+  expect found.get("bo")
+    == Client { name: "Bo", address: [], language: :en, mail: :no_mail, note: "Ask Mr Frei" }
+}
+
+test "unclear mailing instructions are refused" {
+  row = each(
+    "bo,Bo,Bern,de,,",
+    "bo,Bo,Bern,de,no,",
+    "bo,Bo, ,de,send,",
+    "bo,,Bern,de,send,",
+    "bo,Bo,Bern,es,send,",
+    "ann,Ann,Bern,de,send,",
+  )
+  expect clients("ann,Ann,Bern,de,no_mail,\n{row}") fails Mistake { line: 3, .. }
+}
+
 test "holdings are read, and two clients may use one holding id" {
   expect holdings("ann,H1,cash,Account,-1'000.5\nbo,H1,cash,Account,0\n").map(held => held.value)
     == [-1000.50, 0]
   file = "client_id,holding_id,category,description,quantity,value_chf\nann,H1,cash,Account,USD 9,8"
-  expect read_holdings(file, plans("cash,1,,1")) == [
+  expect read_holdings(file, plans("cash,1,,1"), clients_of([])) == [
     Holding {
       client_id: "ann",
       id: "H1",
@@ -50,6 +86,7 @@ test "a holding that would spoil the draw is refused" {
   (row, message) = each(
     ("ann,H1 ,cash,Again,2", "line 2 has the same client_id and holding_id"),
     ("ann,H2,Cash,Account,2", "the plan has no category Cash"),
+    ("dee,H2,cash,Account,2", "this client has no mailing instructions"),
     (",H2,cash,Account,2", "client_id is empty"),
     ("ann,H2,cash,Account,", "value_chf has to be an amount such as 1234.50 or -1'234.50"),
     ("ann,H2,cash,Account,92233720368547758.07", "the values up to here are too large to add up"),

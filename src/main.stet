@@ -11,13 +11,18 @@ import ./sheet
 // Draws a repeatable, value-weighted sample of holdings, and writes it to a new folder.
 data Options {
   holdings: cli.File,  // CSV: client_id, holding_id, category, description, value_chf, [quantity]
+  mailing: cli.File,   // CSV: client_id, name, address, language, mail, [note]
   plan: cli.File,      // CSV: category, interval, negative_interval, zero_every
   seed: Words,         // any text; the same seed repeats the draw
   out: cli.File,       // the folder to create
 }
 
 Options is cli.Cli {
-  holdings as "--holdings FILE", plan as "--plan FILE", seed as "--seed TEXT", out as "--out FOLDER"
+  holdings as "--holdings FILE",
+  mailing as "--mailing FILE",
+  plan as "--plan FILE",
+  seed as "--seed TEXT",
+  out as "--out FOLDER"
 }
 
 type Words = Text where not it.is_blank(), "can't be blank"
@@ -39,13 +44,15 @@ fn mistake_in(file: cli.File, mistake: sheet.Mistake) -> Failure {
 
 fn draw(options: Options) -> Pack {
   plan_file = read_input(options.plan.path())
+  mailing_file = read_input(options.mailing.path())
   holdings_file = read_input(options.holdings.path())
   plans = inputs.read_plans(plan_file) catch e { fail mistake_in(options.plan, e) }
-  holdings = inputs.read_holdings(holdings_file, plans) catch e {
+  clients = inputs.read_clients(mailing_file) catch e { fail mistake_in(options.mailing, e) }
+  holdings = inputs.read_holdings(holdings_file, plans, clients) catch e {
     fail mistake_in(options.holdings, e)
   }
 
-  Pack.new(holdings, plans, options.seed)
+  Pack.new(holdings, plans, clients, options.seed)
 }
 
 // The folder appears whole or not at all, and only its owner can read it. One that's already there

@@ -15,10 +15,22 @@ const holdings_file = """
   cy,C1,cash,Closed account,,0
   """
 
-const command = "--holdings holdings --plan plan"
+const mailing_file = """
+  client_id,name,address,language,mail,note
+  ann,Ann Roth,"Seeweg 1
+  8001 Zürich",de,send,Prefers mornings
+  bo,Bo Keller,,,no_mail,Ask Mr Frei
+  cy,Cy Moret,Genève,fr,send,
+  """
+
+const command = "--holdings holdings --mailing mailing --plan plan"
 
 fn with_tool(scene: fn()) {
-  files: [(Str, [u8])] = [("holdings", holdings_file), ("plan", plan_file)]
+  files: [(Str, [u8])] = [
+    ("holdings", holdings_file),
+    ("mailing", mailing_file),
+    ("plan", plan_file),
+  ]
   scenarios.run(main, autostart: false, files: files, scene)
 }
 
@@ -26,8 +38,11 @@ fn saved(path: Str) -> Text { read_file(path) else panic("{path} wasn't saved") 
 
 test "a draw is saved and summed up" with scenarios {
   with_tool(() => {
-    expect run_command("{command} --seed 1 --out pack")
-      == CommandResult { stdout: "Sampled 2 of 4 holdings, CHF 999'990.00 of 999'990.01.\n" }
+    expect run_command("{command} --seed 1 --out pack") == CommandResult {
+      stdout: "Sampled 2 of 4 holdings, CHF 999'990.00 of 999'990.01.\n"
+        + "Letters: 1. No-mail clients to follow up: 1.\n",
+    }
+
     expect rows_of(saved("pack/worksheet.csv")).size == 4
     expect rows_of(saved("pack/reconciliation.csv")).last()
       == ";total;4;2;2;999990.01;999990.00;0.01"

@@ -1,12 +1,22 @@
 // Everything that one draw produces, and the files that it's saved as.
+import ./mailing { Client, Mailing }
 import ./money
 import ./sample { Holding, Plan, Walk }
 import ./totals { Totals }
 import ./worksheets
 
-pub type Pack { pub readonly walks: List<Walk>, pub readonly totals: Totals }
+pub type Pack {
+  pub readonly walks: List<Walk>,
+  pub readonly totals: Totals,
+  pub readonly mailing: Mailing,
+}
 
-pub fn Pack.new(holdings: [Holding], plans: Map<Text, Plan>, seed: Str) -> Pack {
+pub fn Pack.new(
+  holdings: [Holding],
+  plans: Map<Text, Plan>,
+  clients: Map<Text, Client>,
+  seed: Str,
+) -> Pack {
   // The sampled and unsampled parts add up to the holdings that were given.
   claim result.totals.sampled.count + result.totals.unsampled.count == holdings.size
   claim result.totals.sampled.value.units + result.totals.unsampled.value.units
@@ -14,7 +24,8 @@ pub fn Pack.new(holdings: [Holding], plans: Map<Text, Plan>, seed: Str) -> Pack 
 
   walks = sample.draw(holdings, plans, seed)
   overall = totals.of_walks(walks)
-  Pack { walks, totals: overall }
+  post = Mailing.new(walks.flat_map(walk => walk.lines), clients)
+  Pack { walks, totals: overall, mailing: post }
 }
 
 // Passes on each file's name and contents, one at a time.
@@ -27,5 +38,8 @@ pub fn Pack.each_file<E>(self, save: fn(Str, Str) fails E) fails E {
 pub fn Pack.summary(self) -> Text {
   sampled = money.for_people(@totals.sampled.value)
   whole = money.for_people(@totals.whole.value)
-  "Sampled {@totals.sampled.count} of {@totals.whole.count} holdings, CHF {sampled} of {whole}."
+  """
+    Sampled {@totals.sampled.count} of {@totals.whole.count} holdings, CHF {sampled} of {whole}.
+    Letters: {@mailing.letters.size}. No-mail clients to follow up: {@mailing.follow_ups.size}.
+    """
 }
