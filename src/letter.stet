@@ -1,0 +1,78 @@
+// Lays out one client's letter, as a page to print on A4.
+import markup
+import time
+import ./mailing { Statement }
+import ./money
+import ./sample { Holding }
+import ./wording { Wording }
+
+// What all the letters have in common.
+pub data Audit { bank: Text, as_of: time.Date, reply_to: List<Text> }
+
+const style: Html = embed "letter_style.html"
+
+// This is given one client's statement and nothing about any other, so it has nothing to leak. It
+// leaves out the client's id, the auditors' note and which holdings were sampled.
+pub fn page(statement: Statement, reference: Str, audit: Audit) -> Html {
+  proved require statement.client.mail is :send
+
+  client = statement.client
+  words = wording.in_language(client.language)
+  subject = "{words.subject} {swiss_date(audit.as_of)}"
+  """
+    <!doctype html>
+    <html lang="{client.language.name}">
+    <meta charset="utf-8">
+    <title>{reference}</title>
+    {style}
+    <header>{audit.bank}</header>
+    <address class="recipient">{address_lines([client.name] + client.address)}</address>
+    <h1>{subject}</h1>
+    <p>{words.reference} {reference}</p>
+    <p>{words.greeting}</p>
+    <p>{words.request}</p>
+    {holdings_table(statement, words)}
+    <p>{words.notice}</p>
+    <p>{words.closing}<br>{audit.bank}</p>
+    <section class="reply">
+    <h2>{words.reply} ({reference}): {subject}</h2>
+    <p>{words.reply_to}</p>
+    <address>{address_lines(audit.reply_to)}</address>
+    <p>☐ {words.agree}<br>☐ {words.disagree}</p>
+    <div class="signing"><span>{words.place_and_date}</span> <span>{words.signature}</span></div>
+    </section>
+    </html>
+
+    """
+}
+
+fn swiss_date(date: time.Date) -> Text {
+  "{date.day.zero_pad(2)}.{date.month.zero_pad(2)}.{date.year}"
+}
+
+fn address_lines(lines: [Text]) -> List<Html> {
+  var shown = List<Html>()
+  for line in lines { shown.push("<div>{line}</div>") }
+  shown
+}
+
+fn holdings_table(statement: Statement, words: Wording) -> Html {
+  rows = statement.lines.map(line => holding_row(line.holding))
+  total = money.for_people(statement.lines.sum(line => line.holding.value))
+  """
+    <table>
+    <thead><tr><th>{words.holding}</th><th>{words.description}</th><th class="figure">{words.quantity}</th><th class="figure">{words.value}</th></tr></thead>
+    <tbody>
+    {rows}<tr class="total"><td colspan="3">{words.total}</td><td class="figure">{total}</td></tr>
+    </tbody>
+    </table>
+    """
+}
+
+fn holding_row(holding: Holding) -> Html {
+  value = money.for_people(holding.value)
+  """
+    <tr><td>{holding.id}</td><td>{holding.description}</td><td class="figure">{holding.quantity}</td><td class="figure">{value}</td></tr>
+
+    """
+}
