@@ -4,7 +4,9 @@ import cli
 import file_trees
 import io
 import system
+import time
 import ./inputs
+import ./letter { Audit }
 import ./pack { Pack }
 import ./sheet
 
@@ -14,6 +16,9 @@ data Options {
   mailing: cli.File,   // CSV: client_id, name, address, language, mail, [note]
   plan: cli.File,      // CSV: category, interval, negative_interval, zero_every
   seed: Words,         // any text; the same seed repeats the draw
+  as_of: time.Date,    // the day on which the holdings were valued
+  bank: Words,         // the bank's name, which heads each letter
+  reply_to: Address,   // a line of the auditors' address; give this once for each line
   out: cli.File,       // the folder to create
 }
 
@@ -22,10 +27,14 @@ Options is cli.Cli {
   mailing as "--mailing FILE",
   plan as "--plan FILE",
   seed as "--seed TEXT",
+  as_of as "--as-of YYYY-MM-DD",
+  bank as "--bank NAME",
+  reply_to as "--reply-to LINE",
   out as "--out FOLDER"
 }
 
 type Words = Text where not it.is_blank(), "can't be blank"
+type Address = List<Words> where it.size > 0, "is needed"
 
 data Failure { exit_code: u8, message: LogLine }
 
@@ -57,17 +66,23 @@ fn draw(options: Options) -> Pack {
 
 // The folder appears whole or not at all, and only its owner can read it. One that's already there
 // is left alone, so that an earlier draw's evidence isn't lost or mixed with this one's.
-fn save(drawn: Pack, folder: Path) {
+fn save(drawn: Pack, audit: Audit, folder: Path) {
   options = system.TreeOptions { max_total_bytes: Size.largest(), max_entries: Size.largest() }
   file_trees.save_tree_with(folder, options, tree => {
-    drawn.each_file((name, contents) => tree.add_file(name, fill: add => add(contents)))
+    drawn.each_file(audit, (name, contents) => tree.add_file(name, fill: add => add(contents)))
   })
 }
 
 fn main() -> u8 {
   options = cli.read<Options>("letterpack") catch e { return cli.report(e) }
   drawn = draw(options) catch e { return io.report(e.exit_code, "letterpack: {e.message}") }
-  save(drawn, options.out.path()) catch e {
+  audit = Audit {
+    bank: options.bank,
+    as_of: options.as_of,
+    reply_to: options.reply_to.map(line => Text(line)),
+  }
+
+  save(drawn, audit, options.out.path()) catch e {
     return io.report(3, "letterpack: can't save the pack: {e}")
   }
 

@@ -23,7 +23,8 @@ const mailing_file = """
   cy,Cy Moret,Genève,fr,send,
   """
 
-const command = "--holdings holdings --mailing mailing --plan plan"
+const command = "--holdings holdings --mailing mailing --plan plan "
+  + "--as-of 2026-12-31 --bank Testbank --reply-to Auditors --reply-to Bern"
 
 fn with_tool(scene: fn()) {
   files: [(Str, [u8])] = [
@@ -49,6 +50,43 @@ test "a draw is saved and summed up" with scenarios {
   })
 }
 
+test "only a selected client who takes mail gets a letter" with scenarios {
+  with_tool(() => {
+    expect run_command("{command} --seed 1 --out pack").exit_code == 0
+    page = saved("pack/letters/L0001.html")
+    for text in [
+      "Ann Roth", "Testbank", "per 31.12.2026", "Savings account", "USD 0.02",
+      "<div>Auditors</div><div>Bern</div>",
+    ] {
+      expect page.contains(text)
+    }
+
+    for text in ["Keller", "Overdraft", "Moret", "Closed account", "mornings"] {
+      expect not page.contains(text)
+    }
+
+    expect read_file("pack/letters/L0002.html") is none
+    expect rows_of(saved("pack/checklist.csv")) == [
+      "L0001;ann;Ann Roth;Seeweg 1, 8001 Zürich;Prefers mornings;2;1;1000000.01;1000000.00;;;;;",
+    ]
+    expect rows_of(saved("pack/follow-up.csv"))
+      == ["F0001;bo;Bo Keller;;Ask Mr Frei;1;1;-10.00;-10.00;;;;"]
+    expect rows_of(saved("pack/selection.csv"))
+      == ["L0001;ann;A1;cash;Savings account;1000000.00;", "F0001;bo;B1;cash;Overdraft;-10.00;"]
+  })
+}
+
+test "mailing instructions don't change the draw" with scenarios {
+  with_tool(() => {
+    expect run_command("{command} --seed 1 --out first").exit_code == 0
+    write_file("mailing", mailing_file.replace(",send,", ",no_mail,"))
+    expect run_command("{command} --seed 1 --out second").exit_code == 0
+    expect saved("second/worksheet.csv") == saved("first/worksheet.csv")
+    expect read_file("second/letters/L0001.html") is none
+    expect rows_of(saved("second/follow-up.csv")).size == 2
+  })
+}
+
 test "a mistake names its file and line, and nothing is saved" with scenarios {
   with_tool(() => {
     write_file("holdings", "{holdings_file}\ncy,C2,gold,Bar,,5")
@@ -64,6 +102,10 @@ test "a mistake names its file and line, and nothing is saved" with scenarios {
 test "a wrong option or a missing file exits with 2" with scenarios {
   with_tool(() => {
     expect run_command("{command} --out pack").exit_code == 2
+    expect run_command("{command.replace("12-31", "02-30")} --seed 1 --out pack").exit_code == 2
+    expect run_command(
+      "{command.replace(" --reply-to Auditors --reply-to Bern", "")} --seed 1 --out pack"
+    ).exit_code == 2
     expect run_command("{command} --seed= --out pack").exit_code == 2
     expect run_command("{command.replace("plan plan", "plan gone")} --seed 1 --out pack")
       == CommandResult { exit_code: 2, stderr: "letterpack: gone: no such file or folder\n" }

@@ -1,4 +1,6 @@
 // Everything that one draw produces, and the files that it's saved as.
+import ./control_lists
+import ./letter { Audit }
 import ./mailing { Client, Mailing }
 import ./money
 import ./sample { Holding, Plan, Walk }
@@ -29,7 +31,15 @@ pub fn Pack.new(
 }
 
 // Passes on each file's name and contents, one at a time.
-pub fn Pack.each_file<E>(self, save: fn(Str, Str) fails E) fails E {
+pub fn Pack.each_file<E>(self, audit: Audit, save: fn(Str, Str) fails E) fails E {
+  for position, statement in @mailing.letters {
+    reference = control_lists.letter_reference(position)
+    save("letters/{reference}.html", letter.page(statement, reference, audit).text())
+  }
+
+  save("checklist.csv", control_lists.checklist(@mailing))
+  save("follow-up.csv", control_lists.follow_up_list(@mailing))
+  save("selection.csv", control_lists.selection(@mailing))
   save("worksheet.csv", worksheets.worksheet(@walks))
   save("reconciliation.csv", worksheets.reconciliation(@walks, @totals))
 }

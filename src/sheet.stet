@@ -53,16 +53,17 @@ fn not_utf8(file: [u8]) -> Mistake {
 }
 
 // Writes a sheet that opens in a Swiss spreadsheet: UTF-8 with a byte-order mark, and semicolons.
-pub type Writer { out: csv.Writer }
+pub type Writer { out: csv.Writer, blanks: List<Text> }
 
 // The columns of `words` come first. A cell in one of them gets a ' in front if a spreadsheet would
 // turn it into a number, as it would 007. So does a cell in any column that could run as a formula.
-pub fn Writer.new(words: [Text], figures: [Text]) -> Writer {
+// The columns of `blanks` come last, and are left empty for the auditors.
+pub fn Writer.new(words: [Text], figures: [Text], blanks: [Text] = []) -> Writer {
   var out = csv.Writer.for_people(';', List.filled(words.size, csv.ColumnFormat.words))
-  out.write_row(words + figures)
-  Writer { out }
+  out.write_row(words + figures + blanks)
+  Writer { out, blanks: blanks.map(_ => "") }
 }
 
-pub fn Writer.add_row(edit self, cells: [Text]) { @out.write_row(cells) }
+pub fn Writer.add_row(edit self, cells: [Text]) { @out.write_row(cells + @blanks) }
 
 pub fn Writer.finish(edit self) -> Text { "\u{feff}{@out.take_text()}" }
