@@ -8,6 +8,7 @@ import time
 import ./inputs
 import ./letter { Audit }
 import ./pack { Pack }
+import ./record
 import ./sheet
 
 // Draws a repeatable, value-weighted sample of holdings, and writes it to a new folder.
@@ -61,7 +62,15 @@ fn draw(options: Options) -> Pack {
     fail mistake_in(options.holdings, e)
   }
 
-  Pack.new(holdings, plans, clients, options.seed)
+  sources = record.Sources {
+    seed: options.seed,
+    plans,
+    holdings_hash: record.hash(holdings_file),
+    mailing_hash: record.hash(mailing_file),
+    plan_hash: record.hash(plan_file),
+  }
+
+  Pack.new(holdings, clients, sources)
 }
 
 // The folder appears whole or not at all, and only its owner can read it. One that's already there

@@ -76,6 +76,36 @@ test "only a selected client who takes mail gets a letter" with scenarios {
   })
 }
 
+// The hash and the starts were worked out with Python's hashlib.
+test "the record has the seed, the plan, the starts and the totals" with scenarios {
+  with_tool(() => {
+    expect run_command("{command} --seed 1 --out pack").exit_code == 0
+    lines = saved("pack/record.txt").lines().map(line => line.words().list().join(" "))
+    for line in [
+      `Seed, as a JSON string: "1"`,
+      "SHA-256 of the plan: cb6d0fe9c0f551c78cc7c26d063cd6b3312058367b0cd056e790c0ee9f3270ee",
+      "cash 1000000.00 10.00 none",
+      "cash positive 724829.98 2 1",
+      "cash negative 2.50 1 1",
+      "cash zero none 1 0",
+      "sampled 2 999'990.00",
+      "unsampled 2 0.01",
+      "whole 4 999'990.01",
+    ] {
+      expect lines.has(line)
+    }
+  })
+}
+
+test "a file with no holdings gives an empty pack" with scenarios {
+  with_tool(() => {
+    write_file("holdings", holdings_file.lines()[0])
+    expect run_command("{command} --seed 1 --out pack").stdout
+      .starts_with("Sampled 0 of 0 holdings")
+    expect rows_of(saved("pack/reconciliation.csv")) == [";total;0;0;0;0.00;0.00;0.00"]
+  })
+}
+
 test "mailing instructions don't change the draw" with scenarios {
   with_tool(() => {
     expect run_command("{command} --seed 1 --out first").exit_code == 0

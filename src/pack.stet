@@ -3,31 +3,23 @@ import ./control_lists
 import ./letter { Audit }
 import ./mailing { Client, Mailing }
 import ./money
-import ./sample { Holding, Plan, Walk }
+import ./record { Sources }
+import ./sample { Holding, Walk }
 import ./totals { Totals }
 import ./worksheets
 
-pub type Pack {
-  pub readonly walks: List<Walk>,
-  pub readonly totals: Totals,
-  pub readonly mailing: Mailing,
-}
+pub type Pack { sources: Sources, walks: List<Walk>, pub readonly totals: Totals, mailing: Mailing }
 
-pub fn Pack.new(
-  holdings: [Holding],
-  plans: Map<Text, Plan>,
-  clients: Map<Text, Client>,
-  seed: Str,
-) -> Pack {
+pub fn Pack.new(holdings: [Holding], clients: Map<Text, Client>, sources: Sources) -> Pack {
   // The sampled and unsampled parts add up to the holdings that were given.
   claim result.totals.sampled.count + result.totals.unsampled.count == holdings.size
   claim result.totals.sampled.value.units + result.totals.unsampled.value.units
     == holdings.sum(holding => holding.value.units)
 
-  walks = sample.draw(holdings, plans, seed)
+  walks = sample.draw(holdings, sources.plans, sources.seed)
   overall = totals.of_walks(walks)
   post = Mailing.new(walks.flat_map(walk => walk.lines), clients)
-  Pack { walks, totals: overall, mailing: post }
+  Pack { sources, walks, totals: overall, mailing: post }
 }
 
 // Passes on each file's name and contents, one at a time.
@@ -42,6 +34,7 @@ pub fn Pack.each_file<E>(self, audit: Audit, save: fn(Str, Str) fails E) fails E
   save("selection.csv", control_lists.selection(@mailing))
   save("worksheet.csv", worksheets.worksheet(@walks))
   save("reconciliation.csv", worksheets.reconciliation(@walks, @totals))
+  save("record.txt", record.text(audit, @sources, @walks, @totals, @mailing))
 }
 
 // What's printed after a run. It names no client.
