@@ -26,7 +26,7 @@ pub fn Row.filled_cell(self, column: Str) -> Text {
 pub fn each_row(file: [u8], columns: [Str], handle: fn(Row) fails Mistake) fails Mistake {
   text = file.utf8() else fail not_utf8(file)
   {
-    var reader = csv.named_reader(text, csv.guess_separator(text))
+    var reader = csv.named_reader(text, separator_of(text))
     reader.rename_columns(name => unicode.trim(name).lower_ascii())
     for column in columns {
       if not reader.names.any(name => name == column) {
@@ -40,6 +40,13 @@ pub fn each_row(file: [u8], columns: [Str], handle: fn(Row) fails Mistake) fails
   } catch csv.ParseError(e) {
     fail Mistake { line: e.line, message: "{e.kind.message()}" }
   }
+}
+
+// Goes by the header alone, since commas in an address of several lines mislead a guess from the
+// rows.
+fn separator_of(text: Str) -> csv.Separator {
+  (header, _) = text.trim_start().cut('\n')
+  if header.count(";") > header.count(",") { ';' } else { ',' }
 }
 
 fn not_utf8(file: [u8]) -> Mistake {

@@ -10,6 +10,11 @@ test "columns are found by name, between commas or semicolons" {
   expect read_names("id,name\n").is_empty()
 }
 
+test "commas in an address don't hide the semicolons" {
+  expect read_names("id;name;address\n1;\"Muster, A\";\"a, b\nc, d\ne, f\ng, h\"\n")
+    == ["2: Muster, A"]
+}
+
 test "a mistake comes with its line" {
   expect read_names("") fails Mistake { line: 1, message: "there's no column named id" }
   expect read_names("id,nom\n") fails Mistake { line: 1, message: "there's no column named name" }
