@@ -31,7 +31,7 @@ spec fn is_due(statement: Statement, lines: [Line], clients: Map<Text, Client>) 
     and statement.lines == lines.filter(line => line.holding.client_id == statement.client_id)
 }
 
-spec fn count_for(client_id: Str, statements: [Statement]) -> Int {
+pub spec fn count_for(client_id: Str, statements: [Statement]) -> Int {
   statements.count(statement => statement.client_id == client_id)
 }
 

@@ -1,20 +1,34 @@
 // Everything that one draw produces, and the files that it's saved as.
 import ./control_lists
 import ./letter { Audit }
-import ./mailing { Client, Mailing }
+import ./mailing { Client, Mailing, count_for }
 import ./money
 import ./record { Sources }
 import ./sample { Holding, Walk }
 import ./totals { Totals }
 import ./worksheets
 
-pub type Pack { sources: Sources, walks: List<Walk>, pub readonly totals: Totals, mailing: Mailing }
+pub type Pack {
+  sources: Sources,
+  walks: List<Walk>,
+  pub readonly totals: Totals,
+  pub readonly mailing: Mailing,
+}
 
 pub fn Pack.new(holdings: [Holding], clients: Map<Text, Client>, sources: Sources) -> Pack {
   // The sampled and unsampled parts add up to the holdings that were given.
   claim result.totals.sampled.count + result.totals.unsampled.count == holdings.size
   claim result.totals.sampled.value.units + result.totals.unsampled.value.units
     == holdings.sum(holding => holding.value.units)
+
+  // Whoever has a large holding is either written to or followed up, and only once.
+  claim every holding in holdings {
+    if sample.is_large(holding, sources.plans) {
+      count_for(holding.client_id, result.mailing.letters)
+          + count_for(holding.client_id, result.mailing.follow_ups)
+        == 1
+    }
+  }
 
   walks = sample.draw(holdings, sources.plans, sources.seed)
   overall = totals.of_walks(walks)

@@ -87,7 +87,7 @@ fn step_through(holdings: [Holding], points: Stride?) -> List<Line> {
 }
 
 // Whether a holding, or an overdraft, is at least as large as the interval that its plan gives it.
-spec fn is_large(holding: Holding, plans: Map<Text, Plan>) -> Bool {
+pub spec fn is_large(holding: Holding, plans: Map<Text, Plan>) -> Bool {
   plans.get(holding.category) is some(plan)
     and (holding.value >= plan.interval or holding.value <= -plan.negative_interval)
 }
