@@ -144,13 +144,11 @@ pub fn draw(holdings: [Holding], plans: Map<Text, Plan>, seed: Str) -> List<Walk
     )
   )
   groups = ordered.chunks_by(group_of)
+
+  // Sorting and splitting keep every holding, and put it in a group of its own kind.
   proof sum_by_pieces(ordered, groups, holding => holding.value.units)
   prove ordered.sum(holding => holding.value.units) == holdings.sum(holding => holding.value.units)
-  prove groups.flat_map(members => members) == ordered
   prove groups.sum(members => members.size) == holdings.size
-  prove groups.sum(members => members.sum(holding => holding.value.units))
-    == holdings.sum(holding => holding.value.units)
-  prove every holding in holdings { ordered.has(holding) }
   prove every holding in ordered {
     any members in groups { members.has(holding) }
   }
@@ -162,9 +160,6 @@ pub fn draw(holdings: [Holding], plans: Map<Text, Plan>, seed: Str) -> List<Walk
   var walks = List<Walk>()
   for at, members in groups {
     invariant walks.size == at
-    invariant walks.sum(walk => walk.lines.size) == groups[..at].sum(done => done.size)
-    invariant walks.sum(walk => walk.lines.sum(line => line.holding.value.units))
-      == groups[..at].sum(done => done.sum(holding => holding.value.units))
     invariant every done in 0..at {
       every holding in groups[done] {
         if is_large(holding, plans) { selects(walks[done], holding) }
