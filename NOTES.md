@@ -21,3 +21,22 @@
 5. The same holdings, plan and seed always give the same sample, and the worksheet is enough to
    repeat it.
 6. A pack is written whole or not at all, and never over an earlier one.
+
+## Other rules
+- Any mistake in a file stops the run at the first one, and nothing is written. No row is skipped,
+  apart from one whose cells are all empty.
+- A client with no mailing instructions is a mistake, even if they wouldn't have been selected.
+- Spaces around a cell are dropped. Ids and categories are then compared exactly, so `Cash` isn't
+  `cash`. Column names ignore case, and unknown columns are ignored.
+- Amounts are never rounded. One with a comma, an exponent or more than two decimals is refused.
+- Holdings whose sizes add up to more than CHF 92'233'720'368'547'758.07 are refused.
+- A category whose total is below its interval may have nothing selected. A file with no holdings
+  gives a pack with no letters.
+- Letters and follow-ups are numbered in order of client id. A letter shows its reference and not the
+  client's id, and has no date but the holdings' own.
+- The sheets are written with semicolons and a byte-order mark, for a Swiss spreadsheet. A cell that
+  it would run as a formula, or an id that it would change, such as 007, gets a `'` in front, which
+  isn't part of the id.
+- The output folder's parent has to exist, and only the user who ran the command can read the pack.
+- A run that's killed can leave a private .partial-tree-of-NAME folder beside the output, with client
+  data in it. The next run into that output removes it.

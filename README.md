@@ -1,4 +1,82 @@
 # Audit Sample Letter Packs
 
 `letterpack` draws a repeatable, value-weighted sample from a list of holdings, and writes
-confirmation letters, control lists and a record of the selection. SPEC.md has the brief.
+confirmation letters, control lists and a record of the selection. In each category it steps through
+the running total at a fixed interval, from a start that the seed decides.
+
+## Running it
+Build it with `stet build`, and try it on the files in example/:
+
+    tmp/main --holdings example/holdings.csv --mailing example/mailing.csv --plan example/plan.csv \
+      --seed 2026-year-end --as-of 2026-12-31 --bank "Example Private Bank" \
+      --reply-to "Example Audit AG" --reply-to "8010 Zürich" --out tmp/pack
+
+It prints:
+
+    Sampled 7 of 14 holdings, CHF 2'489'682.50 of 3'574'535.10.
+    Letters: 4. No-mail clients to follow up: 1.
+
+For a real audit, choose the seed after the bank has handed over the holdings, since whoever knows it
+can predict the sample. Running the same command into another folder gives the same files, byte for
+byte.
+
+It exits with 1 for a mistake in a file, which it names with the line, 2 for a wrong option or a file
+that can't be read, and 3 if the pack can't be saved, as when the folder already exists.
+
+## What it reads
+Three UTF-8 CSV files with a header row, separated by commas or semicolons. Amounts are in francs, as
+in `1234.5` or `-1'234.50`.
+
+| File | Column | Meaning |
+|-|-|-|
+| holdings | `client_id`, `holding_id` | Together, they have to be unique |
+| | `category` | One of the plan's |
+| | `description`, `value_chf` | Shown in the letter |
+| | `quantity` | Any text for the letter, such as `110 oz`. The column is optional |
+| mailing | `client_id`, `name` | One row for each client who has a holding |
+| | `address` | With a line break between its lines. It may be empty for `no_mail` |
+| | `language` | `de`, `fr`, `it` or `en`. Empty means `en` |
+| | `mail` | `send` or `no_mail` |
+| | `note` | Shown on the auditors' lists, and never in a letter. The column is optional |
+| plan | `category` | One row for each |
+| | `interval` | The step through the positive values |
+| | `negative_interval` | The step through the negative values. It's at most `interval`, which empty means too. `0.01` selects them all |
+| | `zero_every` | N selects every Nth holding of zero value, so `1` selects them all. Or `none` |
+
+## What it writes
+| In the new folder | Contents |
+|-|-|
+| letters/L0001.html, … | A letter for each selected client who takes mail, to print on A4 from a browser |
+| checklist.csv | A row for each letter, with columns for tracking its reply |
+| follow-up.csv | A row for each selected client who is marked for no mail |
+| selection.csv | Each sampled holding, with the letter or follow-up that covers it |
+| worksheet.csv | Every holding's step along the running total, and the points that it hit |
+| reconciliation.csv | The sampled, unsampled and whole amounts, by category and in total |
+| record.txt | The seed, the plan, the starts, the inputs' SHA-256 and the steps for repeating the draw |
+
+Two million holdings take about 13 seconds and 2 GB of memory.
+
+## How it's checked
+**Proved,** for the holdings, plan and instructions as they were read:
+- Every holding at least as large as its interval is selected, and so is every overdraft that large.
+- As a running total is stepped through, a holding is selected exactly when its step passes a
+  selection point.
+- The sampled and unsampled totals add up exactly to the holdings, in value and in number.
+- The statement from which a letter is laid out has all of its client's holdings and no one else's,
+  and that client's name and address.
+- Each selected client is down for exactly one letter or one follow-up, and nobody else is. No letter
+  is laid out for a client who is marked for no mail.
+
+**Only tested:**
+- Reading the files, and turning the results into letters, lists and the record.
+- The weights, the order of the holdings, and each running total's interval and start, and so that
+  the draw can be repeated. It's compared with a model that counts centimes one by one, and with a
+  separate implementation of the record's steps on 200,000 holdings.
+- That a pack appears whole or not at all, through kills, power cuts, a failing disk and a second run
+  at the same time, and that it never replaces another.
+
+**Checked at run time:** arithmetic never overflows silently. The program can read only its three
+inputs, and write only its output folder.
+
+**Not checked:** how a letter looks in print, and whether its address fits your envelopes. Print one
+first, and have a native speaker read the wording in src/wording.stet.
