@@ -129,6 +129,22 @@ test "a mistake names its file and line, and nothing is saved" with scenarios {
   })
 }
 
+test "a mistake in the plan or the instructions names that file" with scenarios {
+  with_tool(() => {
+    write_file("mailing", mailing_file.replace("no_mail", "hold"))
+    expect run_command("{command} --seed 1 --out pack") == CommandResult {
+      exit_code: 1,
+      stderr: "letterpack: mailing: line 4: mail has to be send or no_mail\n",
+    }
+
+    write_file("plan", plan_file.replace("1000000", "0"))
+    expect run_command("{command} --seed 1 --out pack") == CommandResult {
+      exit_code: 1,
+      stderr: "letterpack: plan: line 2: interval has to be above zero\n",
+    }
+  })
+}
+
 test "a wrong option or a missing file exits with 2" with scenarios {
   with_tool(() => {
     expect run_command("{command} --out pack").exit_code == 2
