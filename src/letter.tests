@@ -7,6 +7,65 @@ fn first_letter(lines: [sample.Line], clients: Map<Text, Client>) -> Text {
   page(Mailing.new(lines, clients).letters[0], "L0001", audit).into_text()
 }
 
+fn letter_in(language: Language) -> Text {
+  var clients = clients_of([]), gold = line("ann", "A1", 900.5, 1)
+  if edit clients.get("ann") is some(client) { client.language = language }
+  gold.holding.quantity = "10 g"
+  first_letter([gold, line("bo", "B1", 77, 1), line("ann", "A2", -20, 0)], clients)
+}
+
+// The pieces of text that are printed, in order. The title and the style aren't among them.
+fn printed(letter: Str) -> List<Text> {
+  (_, some(body)) = letter.cut_text("</style>") else panic("a letter has a style")
+  body.split('<').map(tag => Text((tag.cut('>').1 else "").trim())).filter(text => text != "")
+}
+
+test "a letter prints all of its parts in order, and nothing else" {
+  language = each(Language.all)
+  words = wording.in_language(language)
+  expected: List<Text> = [
+    "Bank &amp; Cie",
+    "Name of ann",
+    "Street of ann",
+    "8001 Zürich",
+    "{words.subject} 30.06.2026",
+    "{words.reference} L0001",
+    words.greeting,
+    words.request,
+    words.holding,
+    words.description,
+    words.quantity,
+    words.value,
+    "A1",
+    "Holding A1",
+    "10 g",
+    "900.50",
+    "A2",
+    "Holding A2",
+    "-20.00",
+    words.total,
+    "880.50",
+    words.notice,
+    words.closing,
+    "Bank &amp; Cie",
+    "{words.reply} (L0001): {words.subject} 30.06.2026",
+    words.reply_to,
+    "Audit AG",
+    "3001 Bern",
+    "☐ {words.agree}",
+    "☐ {words.disagree}",
+    words.place_and_date,
+    words.signature,
+  ]
+  expect printed(letter_in(language)) == expected
+}
+
+test "a letter has lines on which to date and sign it" {
+  text = letter_in(:en)
+  expect text.contains(`<div class="signing"><span>Place and date</span> <span>Signature</span>`)
+  expect text.lines().any(rule => rule.contains(".signing span") and rule.contains("border-top"))
+}
+
 test "a letter has its client's address and holdings, and where to reply" {
   text = first_letter(
     [line("ann", "A1", 900.5, 1), line("bo", "B1", 77, 1), line("ann", "A2", -20, 0)],
@@ -37,9 +96,7 @@ test "a letter is in its client's language" {
     (Language.it, "Gentile"),
     (Language.en, "Dear"),
   )
-  var clients = clients_of([])
-  if edit clients.get("ann") is some(client) { client.language = language }
-  expect first_letter([line("ann", "A1", 5, 1)], clients).contains("<p>{greeting}")
+  expect letter_in(language).contains("<p>{greeting}")
 }
 
 test "markup in the data is only text" {
