@@ -1,5 +1,7 @@
 // Small books of holdings for tests, with so few clients and categories that they often coincide.
 import csv
+import time
+import ./letter { Audit }
 import ./mailing { Client }
 import ./money { Chf }
 import ./sample { Holding, Line, Plan }
@@ -66,4 +68,9 @@ pub fn clients_of(no_mail: [Owner]) -> Map<Text, Client> {
   }
 
   clients
+}
+
+pub fn june_audit() -> Audit {
+  as_of = time.Date.of(2026, 6, 30) else panic("that's a date")
+  Audit { bank: "Bank & Cie", as_of, reply_to: ["Audit AG", "3001 Bern"] }
 }

@@ -1,10 +1,8 @@
-import ./fixtures { clients_of, line }
+import ./fixtures { clients_of, june_audit, line }
 import ./mailing { Client, Language, Mailing }
 
 fn first_letter(lines: [sample.Line], clients: Map<Text, Client>) -> Text {
-  as_of = time.Date.of(2026, 6, 30) else panic("that's a date")
-  audit = Audit { bank: "Bank & Cie", as_of, reply_to: ["Audit AG", "3001 Bern"] }
-  page(Mailing.new(lines, clients).letters[0], "L0001", audit).into_text()
+  page(Mailing.new(lines, clients).letters[0], "L0001", june_audit()).into_text()
 }
 
 fn letter_in(language: Language) -> Text {
