@@ -11,7 +11,7 @@ Build it with `stet build`, and try it on the files in example/:
       --seed 2026-year-end --as-of 2026-12-31 --bank "Example Private Bank" \
       --reply-to "Example Audit AG" --reply-to "8010 Zürich" --out tmp/pack
 
-It prints:
+It writes the files that are kept in example/pack, and prints:
 
     Sampled 7 of 14 holdings, CHF 2'489'682.50 of 3'574'535.10.
     Letters: 4. No-mail clients to follow up: 1.
