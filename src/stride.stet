@@ -7,11 +7,22 @@ pub data Stride { start: Int, interval: Interval } where 1 <= start <= interval
 
 // The start is the SHA-256 of the key as one big-endian number, modulo the interval, plus 1. Anyone
 // can work that out without this program. Changing it would make earlier draws unrepeatable.
+pub spec fn start_for(key: [u8], interval: Interval) -> Int {
+  big_endian(sha256.sha256_of(key)) % interval + 1
+}
+
 pub fn Stride.from_key(key: Str, interval: Interval) -> Stride {
   claim result.interval == interval
+  claim result.start == start_for(key, interval)
 
   var remainder: i128 = 0
-  for byte in sha256.sha256(key) { remainder = (remainder * 256 + byte) % interval }
+  digest = sha256.sha256(key)
+  for at, byte in digest {
+    invariant remainder == big_endian(digest[..at]) % interval
+
+    remainder = (remainder * 256 + byte) % interval
+  }
+
   Stride { start: Int(remainder) + 1, interval }
 }
 
