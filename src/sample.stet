@@ -56,21 +56,28 @@ pub fn start_key(seed: Str, category: Str, stratum: Stratum) -> Text {
   "{seed}|{category}|{stratum.name}"
 }
 
+// The spec functions in this file restate the steps in method.txt. They call none of the draw's
+// helpers, so that a slip in one of those can't change both the draw and what it's held to.
+spec fn weight_of(holding: Holding) -> Int {
+  max(max(holding.value.units, -holding.value.units), 1)
+}
+
+// Whether the lines keep a running total of the weights, and a holding is selected exactly when its
+// step passes a point.
+spec fn is_stepped(lines: [Line], points: Stride?) -> Bool {
+  every at, line in lines {
+    line.before == (if at == 0 { 0 } else { lines[at - 1].after })
+      and line.after == line.before + weight_of(line.holding)
+      and (line.hits > 0)
+        == (points is some(grid) and any number: Int {
+          number >= 0 and line.before < point(grid, number) <= line.after
+        })
+  }
+}
+
 fn step_through(holdings: [Holding], points: Stride?) -> List<Line> {
   claim result.map(line => line.holding) == holdings
-  claim every at, line in result {
-    line.before == holdings[..at].sum(holding => holding.weight())
-      and line.after == line.before + line.holding.weight()
-  }
-
-  // A holding is selected exactly when its step passes a point.
-  claim every line in result {
-    line.is_selected()
-      == (points is some(grid) and any number: Int {
-        number >= 0 and line.before < point(grid, number) <= line.after
-      })
-  }
-
+  claim is_stepped(result, points)
   claim every line in result {
     if points is some(grid) and line.holding.weight() >= grid.interval { line.is_selected() }
   }
@@ -96,6 +103,33 @@ spec fn selects(walk: Walk, holding: Holding) -> Bool {
   any line in walk.lines { line.holding == holding and line.hits > 0 }
 }
 
+spec fn belongs_in(holding: Holding, category: Str, stratum: Stratum) -> Bool {
+  holding.category == category and match stratum {
+    :positive => holding.value > 0
+    :negative => holding.value < 0
+    :zero => holding.value == 0
+  }
+}
+
+// Whether a walk has the interval that its plan gives it, and the start that the seed does.
+spec fn follows_plan(walk: Walk, plans: Map<Text, Plan>, seed: Str) -> Bool {
+  plan = plans.get(walk.category) else return false
+  points = walk.stride else return walk.stratum is :zero and plan.zero_every is none
+  key = seed.bytes + "|" + walk.category.bytes + "|" + walk.stratum.name.bytes
+  points.start == stride.start_for(key, points.interval) and match walk.stratum {
+    :positive => points.interval == plan.interval.units
+    :negative => points.interval == plan.negative_interval.units
+    :zero => plan.zero_every == points.interval
+  }
+}
+
+// Whether a walk steps through holdings of its own category and stratum, as their plan says.
+spec fn is_planned(walk: Walk, plans: Map<Text, Plan>, seed: Str) -> Bool {
+  follows_plan(walk, plans, seed)
+    and is_stepped(walk.lines, walk.stride)
+    and every line in walk.lines { belongs_in(line.holding, walk.category, walk.stratum) }
+}
+
 // The category and stratum whose walk a holding belongs in.
 fn group_of(holding: Holding) -> (Text, Stratum) { (holding.category, stratum_of(holding)) }
 
@@ -109,6 +143,11 @@ fn walk_group(
     if group_of(holding) == group and is_large(holding, plans) { selects(result, holding) }
   }
 
+  claim if every holding in members { group_of(holding) == group } {
+    is_planned(result, plans, seed)
+  }
+
+  claim result.lines.map(line => line.holding) == members
   claim result.lines.size == members.size
   claim result.lines.sum(line => line.holding.value.units)
     == members.sum(holding => holding.value.units)
@@ -120,10 +159,15 @@ fn walk_group(
   Walk { category, stratum, stride: points, lines: step_through(members, points) }
 }
 
+pub spec fn lines_of(walks: [Walk]) -> [Line] { walks.flat_map(walk => walk.lines) }
+
 // Returns a walk for each stratum that has holdings, in order of category and then of stratum.
 // Within a walk, holdings go by client id and then holding id, so the input's order doesn't matter.
 // Every category needs a plan, and the sum of the weights has to fit in an Int.
 pub fn draw(holdings: [Holding], plans: Map<Text, Plan>, seed: Str) -> List<Walk> {
+  // Each holding is walked once, just as it was given.
+  claim is_permutation(lines_of(result).map(line => line.holding), holdings)
+  claim every walk in result { is_planned(walk, plans, seed) }
   claim every holding in holdings {
     if is_large(holding, plans) {
       any walk in result { selects(walk, holding) }
@@ -160,6 +204,8 @@ pub fn draw(holdings: [Holding], plans: Map<Text, Plan>, seed: Str) -> List<Walk
   var walks = List<Walk>()
   for at, members in groups {
     invariant walks.size == at
+    invariant every walk in walks { is_planned(walk, plans, seed) }
+    invariant every done in 0..at { walks[done].lines.map(line => line.holding) == groups[done] }
     invariant every done in 0..at {
       every holding in groups[done] {
         if is_large(holding, plans) { selects(walks[done], holding) }
@@ -169,5 +215,13 @@ pub fn draw(holdings: [Holding], plans: Map<Text, Plan>, seed: Str) -> List<Walk
     walks.push(walk_group(group_of(members[0]), members, plans, seed))
   }
 
+  proof joins_alike(walks, groups)
+  prove lines_of(walks).map(line => line.holding) == ordered
   walks
+}
+
+proof fn joins_alike(walks: [Walk], groups: [[Holding]]) {
+  require walks.size == groups.size
+  require every at in 0..walks.size { walks[at].lines.map(line => line.holding) == groups[at] }
+  claim lines_of(walks).map(line => line.holding) == groups.flat_map(members => members)
 }
