@@ -2,6 +2,8 @@
 import ./money { Chf }
 import ./stride { Stride, point }
 
+part proofs/sample
+
 pub data Holding {
   client_id: Text,
   id: Text,
@@ -148,6 +150,7 @@ fn walk_group(
   }
 
   claim result.lines.map(line => line.holding) == members
+  claim (result.category, result.stratum) == group
   claim result.lines.size == members.size
   claim result.lines.sum(line => line.holding.value.units)
     == members.sum(holding => holding.value.units)
@@ -159,6 +162,22 @@ fn walk_group(
   Walk { category, stratum, stride: points, lines: step_through(members, points) }
 }
 
+// Whether the walks go by category and then stratum, with no two for the same ones. A stratum that
+// was split would start its running total again.
+spec fn has_one_walk_each(walks: [Walk]) -> Bool {
+  every at, walk in walks {
+    every earlier in walks[..at] {
+      (earlier.category, Int(earlier.stratum)) < (walk.category, Int(walk.stratum))
+    }
+  }
+}
+
+spec fn is_in_id_order(walk: Walk) -> Bool {
+  walk.lines.sorted(
+    (a, b) => (a.holding.client_id, a.holding.id) < (b.holding.client_id, b.holding.id)
+  )
+}
+
 pub spec fn lines_of(walks: [Walk]) -> [Line] { walks.flat_map(walk => walk.lines) }
 
 // Returns a walk for each stratum that has holdings, in order of category and then of stratum.
@@ -168,6 +187,8 @@ pub fn draw(holdings: [Holding], plans: Map<Text, Plan>, seed: Str) -> List<Walk
   // Each holding is walked once, just as it was given.
   claim is_permutation(lines_of(result).map(line => line.holding), holdings)
   claim every walk in result { is_planned(walk, plans, seed) }
+  claim every walk in result { is_in_id_order(walk) }
+  claim has_one_walk_each(result)
   claim every holding in holdings {
     if is_large(holding, plans) {
       any walk in result { selects(walk, holding) }
@@ -204,6 +225,10 @@ pub fn draw(holdings: [Holding], plans: Map<Text, Plan>, seed: Str) -> List<Walk
   var walks = List<Walk>()
   for at, members in groups {
     invariant walks.size == at
+    invariant every done in 0..at {
+      (walks[done].category, walks[done].stratum) == group_of(groups[done][0])
+    }
+
     invariant every walk in walks { is_planned(walk, plans, seed) }
     invariant every done in 0..at { walks[done].lines.map(line => line.holding) == groups[done] }
     invariant every done in 0..at {
@@ -215,13 +240,10 @@ pub fn draw(holdings: [Holding], plans: Map<Text, Plan>, seed: Str) -> List<Walk
     walks.push(walk_group(group_of(members[0]), members, plans, seed))
   }
 
+  prove ordered.sorted(goes_before)
+  prove every walk in walks { is_in_id_order(walk) } by { runs_are_sorted(ordered, groups) }
+  prove has_one_walk_each(walks) by { runs_ascend(ordered, groups) }
   proof joins_alike(walks, groups)
   prove lines_of(walks).map(line => line.holding) == ordered
   walks
-}
-
-proof fn joins_alike(walks: [Walk], groups: [[Holding]]) {
-  require walks.size == groups.size
-  require every at in 0..walks.size { walks[at].lines.map(line => line.holding) == groups[at] }
-  claim lines_of(walks).map(line => line.holding) == groups.flat_map(members => members)
 }
