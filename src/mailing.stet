@@ -73,20 +73,23 @@ fn statements_of(lines: [Line], clients: Map<Text, Client>) -> List<Statement> {
   statements
 }
 
+// Whether the mailing is for just the selected clients. Nobody is asked in the place of one, and
+// none is dropped or asked twice.
+pub spec fn is_mailing_for(post: Mailing, lines: [Line], clients: Map<Text, Client>) -> Bool {
+  (every letter in post.letters { is_due(letter, lines, clients) })
+    and (every follow_up in post.follow_ups { is_due(follow_up, lines, clients) })
+    and every line in lines {
+      if line.hits > 0 {
+        count_for(line.holding.client_id, post.letters)
+            + count_for(line.holding.client_id, post.follow_ups)
+          == 1
+      }
+    }
+}
+
 // Every client in `lines` needs an entry in `clients`.
 pub fn Mailing.new(lines: [Line], clients: Map<Text, Client>) -> Mailing {
-  // Nobody is asked in a selected client's place.
-  claim every letter in result.letters { is_due(letter, lines, clients) }
-  claim every follow_up in result.follow_ups { is_due(follow_up, lines, clients) }
-
-  // No selected client is dropped, or asked twice.
-  claim every line in lines {
-    if line.hits > 0 {
-      count_for(line.holding.client_id, result.letters)
-          + count_for(line.holding.client_id, result.follow_ups)
-        == 1
-    }
-  }
+  claim is_mailing_for(result, lines, clients)
 
   var letters = List<Statement>(), follow_ups = List<Statement>()
   statements = statements_of(lines, clients)

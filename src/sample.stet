@@ -101,7 +101,7 @@ pub spec fn is_large(holding: Holding, plans: Map<Text, Plan>) -> Bool {
     and (holding.value >= plan.interval or holding.value <= -plan.negative_interval)
 }
 
-spec fn selects(walk: Walk, holding: Holding) -> Bool {
+pub spec fn selects(walk: Walk, holding: Holding) -> Bool {
   any line in walk.lines { line.holding == holding and line.hits > 0 }
 }
 
@@ -180,15 +180,24 @@ spec fn is_in_id_order(walk: Walk) -> Bool {
 
 pub spec fn lines_of(walks: [Walk]) -> [Line] { walks.flat_map(walk => walk.lines) }
 
+// Whether the walks are what the steps in method.txt give. Each holding is walked once, just as it
+// was given.
+pub spec fn is_draw_of(
+  walks: [Walk],
+  holdings: [Holding],
+  plans: Map<Text, Plan>,
+  seed: Str,
+) -> Bool {
+  is_permutation(lines_of(walks).map(line => line.holding), holdings)
+    and has_one_walk_each(walks)
+    and every walk in walks { is_planned(walk, plans, seed) and is_in_id_order(walk) }
+}
+
 // Returns a walk for each stratum that has holdings, in order of category and then of stratum.
 // Within a walk, holdings go by client id and then holding id, so the input's order doesn't matter.
 // Every category needs a plan, and the sum of the weights has to fit in an Int.
 pub fn draw(holdings: [Holding], plans: Map<Text, Plan>, seed: Str) -> List<Walk> {
-  // Each holding is walked once, just as it was given.
-  claim is_permutation(lines_of(result).map(line => line.holding), holdings)
-  claim every walk in result { is_planned(walk, plans, seed) }
-  claim every walk in result { is_in_id_order(walk) }
-  claim has_one_walk_each(result)
+  claim is_draw_of(result, holdings, plans, seed)
   claim every holding in holdings {
     if is_large(holding, plans) {
       any walk in result { selects(walk, holding) }

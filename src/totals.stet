@@ -17,7 +17,7 @@ pub type Totals {
   claim @sampled.value + @unsampled.value == @whole.value
   claim @sampled.count + @unsampled.count == @whole.count
 
-spec fn sampled_centimes(lines: [Line]) -> Int {
+pub spec fn sampled_centimes(lines: [Line]) -> Int {
   lines.sum(line => if line.hits > 0 { line.holding.value.units } else { 0 })
 }
 
@@ -41,6 +41,7 @@ pub fn of_walks(walks: [Walk]) -> Totals {
   claim result.whole.count == walks.sum(walk => walk.lines.size)
   claim result.whole.value.units
     == walks.sum(walk => walk.lines.sum(line => line.holding.value.units))
+  claim result.sampled.count == walks.sum(walk => walk.lines.count(line => line.hits > 0))
   claim result.sampled.value.units == walks.sum(walk => sampled_centimes(walk.lines))
 
   var whole = Tally {}, sampled = Tally {}, unsampled = Tally {}
