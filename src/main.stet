@@ -39,6 +39,18 @@ type Address = List<Words> where it.size > 0, "is needed"
 
 data Failure { exit_code: u8, message: LogLine }
 
+// The pack is made from just what the readers returned, with the seed that was given.
+claim before Pack.new(holdings, clients, sources) {
+  (last inputs.read_holdings returned held and identical(held, holdings))
+    and (last inputs.read_clients returned instructed and identical(instructed, clients))
+    and (last inputs.read_plans returned planned and identical(planned, sources.plans))
+    and any cli.read<Options>(_, _, _, _, _) returned options { options.seed == sources.seed }
+}
+
+// That's the pack whose files are laid out, and no letter is laid out anywhere else.
+claim before Pack.each_file(drawn, _, _) { last Pack.new returned made and identical(made, drawn) }
+claim never uses letter.page except [Pack.each_file]
+
 fn read_input(path: Path) -> List<u8> {
   io.read(path) catch e {
     fail Failure { exit_code: 2, message: "{system.unquoted_line(e.unquoted())}" }

@@ -90,7 +90,19 @@ proof fn own_lines_are_complete(statement: Statement, lines: [Line], holdings: [
 
 // Passes on each file's name and contents, one at a time.
 pub fn Pack.each_file<E>(self, audit: Audit, save: fn(Str, Str) fails E) fails E {
+  // Each of the mailing's letters is laid out once, under the reference for its position.
+  claim before letter.page(statement, reference, _) {
+    done = letter.page.calls.size
+    done < @mailing.letters.size
+      and identical(statement, @mailing.letters[done])
+      and reference == control_lists.letter_reference(done)
+  }
+
+  claim if succeeds { letter.page.calls.size == @mailing.letters.size }
+
   for position, statement in @mailing.letters {
+    invariant letter.page.calls.size == position
+
     reference = control_lists.letter_reference(position)
     save("letters/{reference}.html", letter.page(statement, reference, audit).text())
   }
