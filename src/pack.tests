@@ -1,0 +1,90 @@
+import csv
+import ./fixtures { Owner, Position, SmallPlan, clients_of, holdings_of, june_audit, plans_of }
+
+fn pack_of(holdings: [Holding], plan: SmallPlan, no_mail: [Owner]) -> Pack {
+  sources = Sources {
+    seed: "seed",
+    plans: plans_of(plan, plan),
+    holdings_hash: "",
+    mailing_hash: "",
+    plan_hash: "",
+  }
+
+  Pack.new(holdings, clients_of(no_mail), sources)
+}
+
+fn files_of(drawn: Pack) -> Map<Text, Text> {
+  var files = Map<Text, Text>()
+  drawn.each_file(june_audit(), (name, contents) => {
+    expect not files.has(name)
+    files[name] = contents
+  })
+
+  files
+}
+
+fn column(sheet: Str, name: Str) -> List<Text> {
+  var reader = csv.named_reader(sheet, ';'), cells = List<Text>()
+  while reader.next() {
+    cells.push(reader.get(name) else panic("there's no column {name}"))
+  }
+
+  cells
+}
+
+test "the files agree on who was selected, and on who gets which letter" (
+  positions: List<Position>,
+  plan: SmallPlan,
+  no_mail: List<Owner>,
+) {
+  holdings = holdings_of(positions)
+  files = files_of(pack_of(holdings, plan, no_mail))
+  owners = column(files["worksheet.csv"], "client_id")
+  var selected = Set<Text>()
+  for at, answer in column(files["worksheet.csv"], "selected") {
+    if answer == "yes" { selected.add(owners[at]) }
+  }
+
+  asked = Owner.all.filter(owner => selected.has(owner.name))
+  mailed = asked.filter(owner => not no_mail.has(owner)).map(owner => Text(owner.name))
+  followed_up = asked.filter(owner => no_mail.has(owner)).map(owner => Text(owner.name))
+  expect column(files["checklist.csv"], "client_id") == mailed
+  expect column(files["follow-up.csv"], "client_id") == followed_up
+  expect Set.of(column(files["selection.csv"], "client_id")) == selected
+  expect files["record.txt"].contains(
+    "Letters: {mailed.size}\nNo-mail clients to follow up: {followed_up.size}\n"
+  )
+
+  expect files.count((name, _) => name.starts_with("letters/")) == mailed.size
+  for at, reference in column(files["checklist.csv"], "reference") {
+    page = files["letters/{reference}.html"]
+    expect page.contains("Reference {reference}")
+    for owner in Owner.all {
+      expect page.contains("of {owner.name}") == (owner.name == mailed[at])
+    }
+
+    for holding in holdings {
+      expect page.count("<td>{holding.id}</td>") == Int(holding.client_id == mailed[at])
+    }
+  }
+}
+
+test "a letter doesn't depend on what anyone else holds" (
+  positions: List<Position>,
+  plan: SmallPlan,
+) {
+  // No SmallPlan can miss this holding, so Ann always gets the first letter.
+  holdings = holdings_of(positions) + [fixtures.holding("ann", "large", 1)]
+  own = holdings.filter(holding => holding.client_id == "ann")
+  expect files_of(pack_of(holdings, plan, []))["letters/L0001.html"]
+    == files_of(pack_of(own, plan, []))["letters/L0001.html"]
+}
+
+const not_letters = ascii_set_where(c => c is not 'a'..='z')
+
+test "the record and the summary name no client" (positions: List<Position>, plan: SmallPlan) {
+  drawn = pack_of(holdings_of(positions), plan, [:bo])
+  text = files_of(drawn)["record.txt"] + drawn.summary()
+  words = text.split_in(not_letters).list()
+  for owner in Owner.all { expect not words.has(owner.name) }
+}
