@@ -84,6 +84,11 @@ pub fn read_holdings(
 ) -> List<Holding> {
   var holdings = List<Holding>(), first_lines = Map<(Text, Text), Int>(), gross: i128 = 0
   sheet.each_row(file, ["client_id", "holding_id", "category", "description", "value_chf"], row => {
+    // Such rows would be left out of the draw, and could be printed in this client's letter.
+    if row.has_swallowed_rows() {
+      fail row.mistake("a cell seems to contain other rows, so look for a stray quote")
+    }
+
     holding = read_holding(row)
     if not plans.has(holding.category) {
       fail row.mistake("the plan has no category {holding.category}")

@@ -96,6 +96,30 @@ test "a holding that would spoil the draw is refused" {
     and said == message
 }
 
+test "stray quotes can't put one client's rows inside another's holding" {
+  separator = each(",", ";")
+  between = each("", "cy,C1,cash,Loan,-900\n")
+  (opening, closing) = each(
+    (`ann,A1,cash,"Gold,5`, `bo,B1,cash,Bar 12",7`),
+    (`ann,A1,cash,",5`, `bo,B1,cash,",7`),
+    (`ann,"A1,cash,Gold,5`, `bo,B1",cash,Bar,7`),
+  )
+  file = "client_id,holding_id,category,description,value_chf\n{opening}\n{between}{closing}\n"
+  expect read_holdings(
+    file.replace(",", separator),
+    plans("cash,1,,1"),
+    clients_of([]),
+  ) fails Mistake {
+    line: 2,
+    message: "a cell seems to contain other rows, so look for a stray quote",
+  }
+}
+
+test "a description may have commas and several lines" {
+  description = each("a, b, c, d, e, f", "Gold, 1 kg\nVault 2, Zürich, CH", "Gold\na, b, c, d, e")
+  expect holdings("ann,A1,cash,\"{description}\",5").map(held => held.description) == [description]
+}
+
 test "the largest total that's accepted can be drawn from" {
   largest = holdings("ann,H1,cash,A,0.07\nann,H2,cash,B,92233720368547758\n")
   walks = sample.draw(largest, plans("cash,0.01,,1"), "seed")

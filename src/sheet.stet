@@ -6,7 +6,7 @@ import unicode
 pub data Mistake { line: Int, message: Text }
 
 // One row of a file, whose cells are found by their column's name.
-pub type Row { reader: read csv.Reader }
+pub type Row { reader: read csv.Reader, separator: csv.Separator }
 
 pub fn Row.line(self) -> Int { @reader.line }
 
@@ -21,12 +21,28 @@ pub fn Row.filled_cell(self, column: Str) -> Text {
   text
 }
 
+// Whether a cell seems to run from the rest of its own row into the same column of a later one. A
+// stray quote in each of the two does that, and the file is still valid CSV.
+pub fn Row.has_swallowed_rows(self) -> Bool {
+  for column, cell in @reader.row {
+    (first_line, some(rest)) = cell.cut('\n') else continue
+    last_line = rest.cut_last('\n').1 else rest
+    ends_own_row =
+      column + first_line.bytes.count(byte => byte == @separator) >= @reader.row.size - 1
+    begins_another = last_line.bytes.count(byte => byte == @separator) >= column
+    if ends_own_row and begins_another { return true }
+  }
+
+  false
+}
+
 // Passes on each row after the header, which has to name all of `columns`. Rows whose cells are all
 // empty are left out, since spreadsheets add them at the end.
 pub fn each_row(file: [u8], columns: [Str], handle: fn(Row) fails Mistake) fails Mistake {
   text = file.utf8() else fail not_utf8(file)
+  separator = separator_of(text)
   {
-    var reader = csv.named_reader(text, separator_of(text))
+    var reader = csv.named_reader(text, separator)
     reader.rename_columns(name => unicode.trim(name).lower_ascii())
     for column in columns {
       if not reader.names.any(name => name == column) {
@@ -35,7 +51,7 @@ pub fn each_row(file: [u8], columns: [Str], handle: fn(Row) fails Mistake) fails
     }
 
     while reader.next() {
-      if reader.row.any(cell => not cell.is_blank()) { handle(Row { reader }) }
+      if reader.row.any(cell => not cell.is_blank()) { handle(Row { reader, separator }) }
     }
   } catch csv.ParseError(e) {
     fail Mistake { line: e.line, message: "{e.kind.message()}" }
