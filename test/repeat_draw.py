@@ -6,6 +6,7 @@ size, pass the number of holdings.
 """
 import csv
 import hashlib
+import html
 import os
 import random
 import re
@@ -70,30 +71,47 @@ def run(out):
 
 
 def repeat_draw(holdings):
+    """Yields each row that the worksheet should have."""
     strata = defaultdict(list)
     for client, id, category, value in sorted(holdings):
         stratum = "positive" if value > 0 else "negative" if value < 0 else "zero"
-        strata[category, stratum].append((id, abs(value) or 1))
+        strata[category, stratum].append((client, id, value))
 
-    selected = set()
-    for (category, stratum), members in strata.items():
-        interval = PLANS[category][stratum]
-        if interval is None:
-            continue
-        digest = hashlib.sha256(f"{SEED}|{category}|{stratum}".encode()).hexdigest()
-        point, total = int(digest, 16) % interval + 1, 0
-        for id, weight in members:
-            total += weight
-            while point <= total:
-                selected.add(id)
-                point += interval
-    return selected
+    for category in sorted(PLANS):
+        for stratum in ["positive", "negative", "zero"]:
+            yield from repeat_walk(category, stratum, strata[category, stratum])
+
+
+def repeat_walk(category, stratum, members):
+    def shown(units):
+        return "" if units is None else str(units) if stratum == "zero" else francs(units)
+
+    interval = PLANS[category][stratum]
+    digest = hashlib.sha256(f"{SEED}|{category}|{stratum}".encode()).hexdigest()
+    start = int(digest, 16) % interval + 1 if interval else None
+    point, total = start, 0
+    for client, id, value in members:
+        before, total, hit = total, total + (abs(value) or 1), []
+        while interval and point <= total:
+            hit.append(point)
+            point += interval
+        yield {"category": category, "stratum": stratum, "client_id": client, "holding_id": id,
+               "value_chf": francs(value), "start": shown(start), "interval": shown(interval),
+               "total_before": shown(before), "total_after": shown(total),
+               "points_hit": str(len(hit)), "first_point": shown(hit[0] if hit else None),
+               "selected": "yes" if hit else "no"}
+
+
+def check_worksheet(holdings):
+    """Compares every cell with the repeated draw, and returns the ids that it selects."""
+    expected, worksheet = list(repeat_draw(holdings)), read_sheet("worksheet.csv")
+    assert len(worksheet) == len(expected) == len(holdings)
+    for row, repeated in zip(worksheet, expected):
+        assert row == repeated, (row, repeated)
+    return {row["holding_id"] for row in expected if row["selected"] == "yes"}
 
 
 def check_sample(holdings, selected):
-    worksheet = read_sheet("worksheet.csv")
-    assert sorted(row["holding_id"] for row in worksheet) == sorted(id for _, id, _, _ in holdings)
-    assert {row["holding_id"] for row in worksheet if row["selected"] == "yes"} == selected
     assert sorted(row["holding_id"] for row in read_sheet("selection.csv")) == sorted(selected)
 
     large = {id for _, id, category, value in holdings if abs(value) >= PLANS[category]["positive"]}
@@ -110,9 +128,9 @@ def check_sample(holdings, selected):
 
 
 def check_letters(holdings, mail, selected):
-    owned = defaultdict(list)
-    for client, id, _, _ in holdings:
-        owned[client].append(id)
+    owned = defaultdict(dict)
+    for client, id, _, value in holdings:
+        owned[client][id] = value
     asked = sorted({client for client, id, _, _ in holdings if id in selected})
 
     checklist, follow_ups = read_sheet("checklist.csv"), read_sheet("follow-up.csv")
@@ -125,11 +143,21 @@ def check_letters(holdings, mail, selected):
         assert set(re.findall(r"\bC\d+", letter)) == {row["client_id"]}
         assert sorted(re.findall(r"\bH\d+", letter)) == sorted(owned[row["client_id"]])
 
+        # Each holding is shown with its own value, and then comes their total.
+        values = [owned[row["client_id"]][id] for id in re.findall(r"\bH\d+", letter)]
+        shown = re.findall(r">(-?\d+\.\d\d)</td>", html.unescape(letter).replace("'", ""))
+        assert shown == [francs(value) for value in [*values, sum(values)]]
+
+    for row in checklist + follow_ups:
+        own = owned[row["client_id"]]
+        assert row["whole_chf"] == francs(sum(own.values()))
+        assert row["sampled_chf"] == francs(sum(own[id] for id in own if id in selected))
+
 
 def main():
     holdings, mail = make_inputs()
     run("pack")
-    selected = repeat_draw(holdings)
+    selected = check_worksheet(holdings)
     check_sample(holdings, selected)
     check_letters(holdings, mail, selected)
 
