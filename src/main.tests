@@ -195,6 +195,35 @@ test "an earlier pack is never replaced" with scenarios {
   })
 }
 
+test "the output can't be an input, or in a folder that's missing" with scenarios {
+  with_tool(() => {
+    expect run_command("{command} --seed 1 --out holdings").exit_code == 3
+    expect saved("holdings") == holdings_file
+    expect run_command("{command} --seed 1 --out gone/pack") == CommandResult {
+      exit_code: 3,
+      stderr: "letterpack: can't save the pack: \"gone/pack\": no such file or folder\n",
+    }
+  })
+}
+
+fn unfinished_files() -> List<Text> {
+  names = scenarios.main_host().edit_disk(disk => disk.files.keys())
+  names.filter(name => name.contains(".partial-tree-of-pack"))
+}
+
+test "the client data that a killed run left is removed by the next" with scenarios {
+  with_tool(() => {
+    scenarios.set_disk_fault(:slow(1s))
+    run = scenarios.start_command("{command} --seed 1 --out pack")
+    scenarios.wait_for(10m, () => unfinished_files().any(name => name.ends_with("checklist.csv")))
+    run.signal(:kill)
+    scenarios.set_disk_fault(:ok)
+    expect unfinished_files().any(name => name.ends_with("L0001.html"))
+    expect run_command("{command} --seed 1 --out pack").exit_code == 0
+    expect unfinished_files().is_empty()
+  })
+}
+
 test "whatever fails, the pack is whole or isn't there" with scenarios {
   with_tool(() => check_all_or_nothing("{command} --seed 1 --out pack"))
 }
