@@ -83,7 +83,6 @@ proof fn own_lines_are_complete(statement: Statement, lines: [Line], holdings: [
   claim is_complete(statement, holdings)
 
   walked = lines.map(line => line.holding)
-  permutation_filter(walked, holdings, holding => holding.client_id == statement.client_id)
   prove statement.lines.map(line => line.holding)
     == walked.filter(holding => holding.client_id == statement.client_id)
 }

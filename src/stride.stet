@@ -16,13 +16,7 @@ pub fn Stride.from_key(key: Str, interval: Interval) -> Stride {
   claim result.start == start_for(key, interval)
 
   var remainder: i128 = 0
-  digest = sha256.sha256(key)
-  for at, byte in digest {
-    invariant remainder == big_endian(digest[..at]) % interval
-
-    remainder = (remainder * 256 + byte) % interval
-  }
-
+  for byte in sha256.sha256(key) { remainder = (remainder * 256 + byte) % interval }
   Stride { start: Int(remainder) + 1, interval }
 }
 

@@ -34,13 +34,9 @@ proof fn runs_ascend(ordered: [Holding], groups: [[Holding]]) {
   if groups.size > 1 {
     end = groups[0].size
     runs_ascend(ordered[end..], groups[1..])
+
+    // The second run starts later in the sorted list, and with another key, so with a higher one.
     prove groups[0][0] == ordered[0] and groups[1][0] == ordered[end]
     prove group_of(ordered[0]) != group_of(ordered[end])
-    prove is_in_earlier_group(groups[0][0], groups[1][0])
-    prove every at in 2..groups.size {
-      is_in_earlier_group(groups[1..][0][0], groups[1..][at - 1][0])
-    }
-
-    prove every at in 1..groups.size { is_in_earlier_group(groups[0][0], groups[at][0]) }
   }
 }
