@@ -57,23 +57,36 @@ in `1234.5` or `-1'234.50`.
 Two million holdings take about 13 seconds and 2 GB of memory.
 
 ## How it's checked
-**Proved,** for the holdings, plan and instructions as they were read:
+**Proved** of the pack that the command lays out, for the seed that was given and the holdings, plan
+and instructions as they were read:
+- Each holding is stepped through once, unchanged, on the one running total for its category and
+  sign, in order of client id and holding id.
+- Each running total has its plan's interval, and the weights and the start that the record's steps
+  give. A holding is selected exactly when its step passes a selection point.
 - Every holding at least as large as its interval is selected, and so is every overdraft that large.
-- As a running total is stepped through, a holding is selected exactly when its step passes a
-  selection point.
-- The sampled and unsampled totals add up exactly to the holdings, in value and in number.
-- The statement from which a letter is laid out has all of its client's holdings and no one else's,
-  and that client's name and address.
-- Each selected client is down for exactly one letter or one follow-up, and nobody else is. No letter
-  is laid out for a client who is marked for no mail.
+- The sampled total is that of the selected holdings. With the unsampled total, it adds up exactly to
+  the holdings, in value and in number.
+- Each selected client is down for exactly one letter or, if marked for no mail, one follow-up and no
+  letter. Nobody else is down for either.
+- The statement behind a letter or a follow-up has each of its client's holdings once and no one
+  else's, and that client's name and address.
+- Each letter that's due is laid out once, from its own statement, and no other letter is.
+
+The proofs begin once the files have been read, and end where the results are turned into text. They
+say nothing about a run that stops early.
 
 **Only tested:**
-- Reading the files, and turning the results into letters, lists and the record.
-- The weights, the order of the holdings, and each running total's interval and start, and so that
-  the draw can be repeated. It's compared with a model that counts centimes one by one, and with a
-  separate implementation of the record's steps on 200,000 holdings.
+- Reading the files, and refusing their mistakes. The draw relies on that for every holding to have a
+  plan and instructions, and for the totals to fit.
+- What the letters, the lists and the record say, the order of the letters, and the name that each
+  file is saved under. The example's pack is compared byte for byte. On generated holdings, the files
+  have to agree with each other, and a letter mustn't change with what other clients hold.
+- That the worksheet repeats the draw, and how many points each holding hit. Every cell is compared
+  with a separate implementation of the record's steps, on 200,000 holdings.
+- That a second run gives the same files, and that the order of the holdings' rows doesn't change the
+  sample.
 - That a pack appears whole or not at all, through kills, power cuts, a failing disk and a second run
-  at the same time, and that it never replaces another.
+  at the same time, that it never replaces another, and that only its owner can read it.
 
 **Checked at run time:** arithmetic never overflows silently. The program can read only its three
 inputs, and write only its output folder.
