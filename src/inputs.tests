@@ -115,6 +115,35 @@ test "stray quotes can't put one client's rows inside another's holding" {
   }
 }
 
+const stray_quote = "a cell seems to contain other rows, so look for a stray quote"
+
+test "stray quotes can't give a no-mail client the next client's instructions" {
+  expect clients("ann,Ann,\"Bern,de,no_mail,Ask Mr Frei\nbo,Bo,Genf\",fr,send,") fails Mistake {
+    line: 2,
+    message: said,
+  } and said == stray_quote
+}
+
+test "stray quotes can't hide rows between two descriptions of several lines" {
+  expect holdings("ann,A1,cash,\"Gold\nVault 2,500\nbo,B1,cash,Bar\nVault 3\",700") fails Mistake {
+    line: 2,
+    message: said,
+  } and said == stray_quote
+}
+
+test "stray quotes can't hide holdings in the header" {
+  file = "client_id,holding_id,category,description,value_chf,\"quantity\nbo,B1,cash,Bar,9000,12\""
+  expect read_holdings(file, plans("cash,1,,1"), clients_of([])) fails Mistake {
+    line: 1,
+    message: said,
+  } and said == stray_quote
+}
+
+test "stray quotes can't give a category another's interval" {
+  file = "category,remark,interval,negative_interval,zero_every\ncash,\"x,100,,1\ngold,y\",9000,,1"
+  expect read_plans(file) fails Mistake { line: 2, message: said } and said == stray_quote
+}
+
 test "a description may have commas and several lines" {
   description = each("a, b, c, d, e, f", "Gold, 1 kg\nVault 2, Zürich, CH", "Gold\na, b, c, d, e")
   expect holdings("ann,A1,cash,\"{description}\",5").map(held => held.description) == [description]
