@@ -1,3 +1,5 @@
+import arrays
+import random
 import ./fixtures { clients_of }
 import ./sheet { Mistake }
 
@@ -153,4 +155,88 @@ test "the largest total that's accepted can be drawn from" {
   largest = holdings("ann,H1,cash,A,0.07\nann,H2,cash,B,92233720368547758\n")
   walks = sample.draw(largest, plans("cash,0.01,,1"), "seed")
   expect walks[0].lines.sum(line => line.hits) == Int.max_value()
+}
+
+type Input = holdings | mailing | plan
+type Prose = word | commas | semicolons | two_lines | three_lines
+
+// One of the three files as a bank might export it. The seed gives the order of its columns.
+data Export { input: Input, has_semicolons: Bool, order_seed: u8, prose: [Prose; 3] }
+
+fn Export.separator(self) -> Str {
+  if @has_semicolons { ";" } else { "," }
+}
+
+table text_of(prose: Prose) -> Str {
+  :word        => "Bern"
+  :commas      => "a, b, c, d, e, f, g, h"
+  :semicolons  => "a; b; c; d; e; f; g; h"
+  :two_lines   => "Weg 1\nBern"
+  :three_lines => "Weg 1, links\nPostfach\nBern; CH"
+}
+
+// A header and three rows. Nothing reads the column of remarks.
+fn Export.rows(self) -> List<List<Text>> {
+  [first, second, third] = arrays.map(@prose, prose => Text(text_of(prose)))
+  rows: List<List<Text>> = match @input {
+    :holdings => [
+      ["client_id", "holding_id", "category", "description", "quantity", "value_chf", "remark"],
+      ["ann", "A1", "cash", first, second, "5", third],
+      ["bo", "B1", "cash", second, third, "-7.5", first],
+      ["cy", "C1", "cash", third, first, "0", second],
+    ]
+    :mailing => [
+      ["client_id", "name", "address", "language", "mail", "note", "remark"],
+      ["ann", "Ann", first, "de", "no_mail", second, third],
+      ["bo", "Bo", second, "fr", "send", third, first],
+      ["cy", "Cy", third, "it", "no_mail", first, second],
+    ]
+    :plan => [
+      ["category", "interval", "negative_interval", "zero_every", "remark"],
+      ["bonds", "100", "10", "1", first],
+      ["cash", "200", "20", "2", second],
+      ["gold", "300", "30", "3", third],
+    ]
+  }
+
+  var order = List.filled_by(rows[0].size, column => column), rng = random.new(@order_seed)
+  rng.shuffle(edit order)
+  rows.map(row => order.map(column => row[column]))
+}
+
+fn Export.join(self, rows: [List<Text>]) -> Text {
+  rows.map(row => row.join(@separator())).join("\r\n")
+}
+
+// Reads a file of this kind, and returns how many rows it found.
+fn Export.count_rows(self, file: Str) -> Int {
+  match @input {
+    :holdings => read_holdings(file, plans("cash,1,,1"), clients_of([])).size
+    :mailing => read_clients(file).size
+    :plan => read_plans(file).size
+  }
+}
+
+fn quoted(rows: [List<Text>]) -> List<List<Text>> { rows.map(row => row.map(cell => "\"{cell}\"")) }
+
+test "every row of a sound file is read" (export: Export) {
+  expect export.count_rows(export.join(quoted(export.rows()))) == 3
+}
+
+test "a file is refused wherever two stray quotes join its rows" (export: Export) {
+  rows = export.rows()
+  (from, to) = each((0, 1), (0, 2), (0, 3), (1, 2), (1, 3), (2, 3))
+  for stray in 0..rows[0].size {
+    var written = quoted(rows)
+    for line in from..=to {
+      for column, cell in rows[line] {
+        place = (line, column)
+        if (from, stray) <= place and place <= (to, stray) { written[line][column] = cell }
+      }
+    }
+
+    written[from][stray] = "\"{rows[from][stray]}"
+    written[to][stray] = "{rows[to][stray]}\""
+    expect export.count_rows(export.join(written)) fails Mistake { .. }
+  }
 }
