@@ -11,11 +11,11 @@
   weighted by their size. Zero values have no weight, so the plan takes every Nth of them, or none.
 - **Is a large negative value "at least as large as the interval"?** It's taken to be. So a plan may
   sample negative values at a shorter interval than positive ones, but not at a longer one.
-- **May a cell of the holdings have several lines?** It may, unless its first line has enough
-  separators to finish its row and its last line enough to begin another. That's refused, since two
-  stray quotes make such a cell of the rows between them, which would drop out of the draw and could
-  be printed in the wrong client's letter. The mailing instructions aren't checked for this, since a
-  real address can look the same. There it's only noticed if a swallowed client has a holding.
+- **May a cell have several lines?** It may, unless a line break in it has enough separators before
+  it to finish its row and enough after it to begin another. That's refused in all three files, since
+  two stray quotes make such a cell of the rows between them. In the mailing instructions a real
+  address can look like that, so there the cell also has to have `send` or `no_mail` between its
+  separators. The alternative is to allow several lines only in an address.
 
 ## Rules that must always hold
 1. Every holding at least as large as its category's interval is selected.

@@ -9,7 +9,7 @@ import ./stride
 
 pub fn read_plans(file: [u8]) -> Map<Text, Plan> {
   var plans = Map<Text, Plan>()
-  sheet.each_row(file, ["category", "interval", "negative_interval", "zero_every"], row => {
+  sheet.each_row(file, ["category", "interval", "negative_interval", "zero_every"], [], row => {
     category = row.filled_cell("category")
     if plans.has(category) { fail row.mistake("this category already has a plan") }
     plans[category] = read_plan(row)
@@ -51,7 +51,10 @@ fn read_amount(row: Row, column: Str) -> Chf {
 
 pub fn read_clients(file: [u8]) -> Map<Text, Client> {
   var clients = Map<Text, Client>()
-  sheet.each_row(file, ["client_id", "name", "address", "language", "mail"], row => {
+
+  // A real address can have as many lines and commas as two rows, but it has no `mail` cell in it.
+  keywords = Mail.all.map(mail => mail.name)
+  sheet.each_row(file, ["client_id", "name", "address", "language", "mail"], keywords, row => {
     client_id = row.filled_cell("client_id")
     if clients.has(client_id) { fail row.mistake("this client already has instructions") }
     clients[client_id] = read_client(row)
@@ -83,12 +86,8 @@ pub fn read_holdings(
   clients: Map<Text, Client>,
 ) -> List<Holding> {
   var holdings = List<Holding>(), first_lines = Map<(Text, Text), Int>(), gross: i128 = 0
-  sheet.each_row(file, ["client_id", "holding_id", "category", "description", "value_chf"], row => {
-    // Such rows would be left out of the draw, and could be printed in this client's letter.
-    if row.has_swallowed_rows() {
-      fail row.mistake("a cell seems to contain other rows, so look for a stray quote")
-    }
-
+  columns: [Str] = ["client_id", "holding_id", "category", "description", "value_chf"]
+  sheet.each_row(file, columns, [], row => {
     holding = read_holding(row)
     if not plans.has(holding.category) {
       fail row.mistake("the plan has no category {holding.category}")

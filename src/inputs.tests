@@ -151,6 +151,11 @@ test "a description may have commas and several lines" {
   expect holdings("ann,A1,cash,\"{description}\",5").map(held => held.description) == [description]
 }
 
+test "an address may have as many lines and commas as two rows" {
+  address: List<Text> = ["c/o Roth, Frei, Keller, Moret, LLP", "2, Mill Lane, Send, Woking"]
+  expect clients("ann,Ann,\"{address.join("\n")}\",en,send,")["ann"].address == address
+}
+
 test "the largest total that's accepted can be drawn from" {
   largest = holdings("ann,H1,cash,A,0.07\nann,H2,cash,B,92233720368547758\n")
   walks = sample.draw(largest, plans("cash,0.01,,1"), "seed")

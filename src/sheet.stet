@@ -6,7 +6,7 @@ import unicode
 pub data Mistake { line: Int, message: Text }
 
 // One row of a file, whose cells are found by their column's name.
-pub type Row { reader: read csv.Reader, separator: csv.Separator }
+pub type Row { reader: read csv.Reader }
 
 pub fn Row.line(self) -> Int { @reader.line }
 
@@ -21,28 +21,18 @@ pub fn Row.filled_cell(self, column: Str) -> Text {
   text
 }
 
-// Whether a cell seems to run from the rest of its own row into the same column of a later one. A
-// stray quote in each of the two does that, and the file is still valid CSV.
-pub fn Row.has_swallowed_rows(self) -> Bool {
-  for column, cell in @reader.row {
-    (first_line, some(rest)) = cell.cut('\n') else continue
-    last_line = rest.cut_last('\n').1 else rest
-    ends_own_row =
-      column + first_line.bytes.count(byte => byte == @separator) >= @reader.row.size - 1
-    begins_another = last_line.bytes.count(byte => byte == @separator) >= column
-    if ends_own_row and begins_another { return true }
-  }
-
-  false
-}
-
 // Passes on each row after the header, which has to name all of `columns`. Rows whose cells are all
 // empty are left out, since spreadsheets add them at the end.
-pub fn each_row(file: [u8], columns: [Str], handle: fn(Row) fails Mistake) fails Mistake {
+//
+// A cell that seems to have swallowed other rows is refused. If every row has one of `keywords` as
+// a cell, pass them, and a cell that has none of them is then known to be sound.
+pub fn each_row(file: [u8], columns: [Str], keywords: [Str], handle: fn(Row) fails Mistake)
+    fails Mistake {
   text = file.utf8() else fail not_utf8(file)
   separator = separator_of(text)
   {
     var reader = csv.named_reader(text, separator)
+    refuse_swallowed_rows(reader.names, 1, separator, keywords)
     reader.rename_columns(name => unicode.trim(name).lower_ascii())
     for column in columns {
       if not reader.names.any(name => name == column) {
@@ -51,11 +41,43 @@ pub fn each_row(file: [u8], columns: [Str], handle: fn(Row) fails Mistake) fails
     }
 
     while reader.next() {
-      if reader.row.any(cell => not cell.is_blank()) { handle(Row { reader, separator }) }
+      refuse_swallowed_rows(reader.row, reader.line, separator, keywords)
+      if reader.row.any(cell => not cell.is_blank()) { handle(Row { reader }) }
     }
   } catch csv.ParseError(e) {
     fail Mistake { line: e.line, message: "{e.kind.message()}" }
   }
+}
+
+// Stray quotes in the same column of two rows make one cell of all that's between them, and the
+// file is still valid CSV. The row then starts with one client or category, and ends with another.
+fn refuse_swallowed_rows(cells: [Text], line: Int, separator: csv.Separator, keywords: [Str]) {
+  for column, cell in cells {
+    if spans_rows(cell, separator, cells_before: column, cells_after: cells.size - 1 - column)
+        and (keywords.is_empty() or has_keyword(cell, separator, keywords)) {
+      fail Mistake {
+        line,
+        message: "a cell seems to contain other rows, so look for a stray quote",
+      }
+    }
+  }
+}
+
+// Whether a cell has a line break with enough separators before it to finish the cell's own row,
+// and enough after it to begin another.
+fn spans_rows(cell: Str, separator: csv.Separator, cells_before: Int, cells_after: Int) -> Bool {
+  total = cell.bytes.count(byte => byte == separator)
+  var passed = 0
+  for byte in cell.bytes {
+    if byte == separator { passed += 1 }
+    if byte == '\n' and passed >= cells_after and total - passed >= cells_before { return true }
+  }
+
+  false
+}
+
+fn has_keyword(cell: Str, separator: csv.Separator, keywords: [Str]) -> Bool {
+  cell.lines().any(line => line.split(separator).any(piece => keywords.has(unicode.trim(piece))))
 }
 
 // Goes by the header alone, since commas in an address of several lines mislead a guess from the

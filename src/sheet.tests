@@ -1,6 +1,6 @@
 fn read_names(file: [u8]) -> List<Text> {
   var names = List<Text>()
-  each_row(file, ["id", "name"], row => names.push("{row.line()}: {row.filled_cell("name")}"))
+  each_row(file, ["id", "name"], [], row => names.push("{row.line()}: {row.filled_cell("name")}"))
   names
 }
 
