@@ -182,6 +182,14 @@ test "a wrong option or a missing file exits with 2" with scenarios {
   })
 }
 
+test "a seed that's typed in Latin-1 is refused" with scenarios {
+  with_tool(() => {
+    seed = system.decode_file_name(concat(["Pr", [0xfc], "fung"]))
+    expect run_command("{command} --seed {seed} --out pack")
+      == CommandResult { exit_code: 2, stderr: "letterpack: --seed: isn't UTF-8 (see --help)\n" }
+  })
+}
+
 test "an earlier pack is never replaced" with scenarios {
   with_tool(() => {
     expect run_command("{command} --seed 1 --out pack").exit_code == 0
