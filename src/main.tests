@@ -23,8 +23,8 @@ const mailing_file = """
   cy,Cy Moret,Genève,fr,send,
   """
 
-const command = "--holdings holdings --mailing mailing --plan plan "
-  + "--as-of 2026-12-31 --bank Testbank --reply-to Auditors --reply-to Bern"
+const inputs_and_date = "--holdings holdings --mailing mailing --plan plan --as-of 2026-12-31"
+const command = inputs_and_date + " --bank Testbank --reply-to Auditors --reply-to Bern"
 
 fn with_tool(scene: fn()) {
   files: [(Str, [u8])] = [
@@ -187,6 +187,50 @@ test "a seed that's typed in Latin-1 is refused" with scenarios {
     seed = system.decode_file_name(concat(["Pr", [0xfc], "fung"]))
     expect run_command("{command} --seed {seed} --out pack")
       == CommandResult { exit_code: 2, stderr: "letterpack: --seed: isn't UTF-8 (see --help)\n" }
+  })
+}
+
+type Keystroke = letter | space | umlaut | emoji | latin_1 | half_an_umlaut | private_use
+type Keystrokes = List<Keystroke> where it.size <= 4
+
+fn bytes_of(keystroke: Keystroke) -> List<u8> {
+  match keystroke {
+    :letter => concat(["a"])
+    :space => concat([" "])
+    :umlaut => concat(["ü"])
+    :emoji => concat(["🎲"])
+    :latin_1 => [0xfc]
+    :half_an_umlaut => [0xc3]
+    :private_use => concat(["\u{10fefc}"])  // This is how an argument's byte 0xfc is escaped.
+  }
+}
+
+test "an option's text reaches the pack just as it was typed, or is refused" (
+  keystrokes: Keystrokes,
+) with scenarios {
+  (option, file) = each(
+    ("--seed", "record.txt"),
+    ("--bank", "letters/L0001.html"),
+    ("--reply-to", "letters/L0001.html"),
+  )
+  typed = concat(["(", keystrokes.flat_map(bytes_of), ")"])
+  with_tool(() => {
+    arguments = ["--seed", "--bank", "--reply-to"].map(name => if name == option {
+      "{name} '{system.decode_file_name(typed)}'"
+    } else {
+      "{name} x"
+    })
+
+    exit_code = run_command("{inputs_and_date} {arguments.join(" ")} --out pack").exit_code
+    if keystrokes.all(keystroke => keystroke is :letter | :space | :umlaut | :emoji) {
+      expect exit_code == 0
+    }
+
+    if exit_code == 0 {
+      expect saved("pack/{file}").bytes.contains(typed)
+    } else {
+      expect exit_code == 2
+    }
   })
 }
 
