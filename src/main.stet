@@ -34,7 +34,10 @@ Options is cli.Cli {
   out as "--out FOLDER"
 }
 
-type Words = Text where not it.is_blank(), "can't be blank"
+// Bytes that aren't UTF-8 arrive escaped, and would be printed and hashed as other characters.
+type Words = Text
+  where not it.is_blank(), "can't be blank", system.raw_name_bytes(it) == it.bytes, "isn't UTF-8"
+
 type Address = List<Words> where it.size > 0, "is needed"
 
 data Failure { exit_code: u8, message: LogLine }
