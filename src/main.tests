@@ -182,6 +182,17 @@ test "a wrong option or a missing file exits with 2" with scenarios {
   })
 }
 
+test "a second file or seed doesn't silently take the place of the first" with scenarios {
+  (option, value) =
+    each(("--holdings", "holdings"), ("--mailing", "mailing"), ("--plan", "plan"), ("--seed", "2"))
+  with_tool(() => {
+    expect run_command("{command} --seed 1 {option} {value} --out pack") == CommandResult {
+      exit_code: 2,
+      stderr: "letterpack: {option} was given twice (see --help)\n",
+    }
+  })
+}
+
 test "a seed that's typed in Latin-1 is refused" with scenarios {
   with_tool(() => {
     seed = system.decode_file_name(concat(["Pr", [0xfc], "fung"]))
