@@ -34,6 +34,7 @@
 - Spaces around a cell are dropped. Ids and categories are then compared exactly, so `Cash` isn't
   `cash`. Column names ignore case, and unknown columns are ignored.
 - A seed, a bank's name or a reply address that's blank or isn't UTF-8 is refused.
+- An option that's given twice is refused, apart from --reply-to.
 - Amounts are never rounded. One with a comma, an exponent or more than two decimals is refused.
 - Holdings whose sizes add up to more than CHF 92'233'720'368'547'758.07 are refused.
 - A category whose total is below its interval may have nothing selected. A file with no holdings

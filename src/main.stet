@@ -98,7 +98,7 @@ fn save(drawn: Pack, audit: Audit, folder: Path) {
 }
 
 fn main() -> u8 {
-  options = cli.read<Options>("letterpack") catch e { return cli.report(e) }
+  options = cli.read<Options>("letterpack", reject_repeats: true) catch e { return cli.report(e) }
   drawn = draw(options) catch e { return io.report(e.exit_code, "letterpack: {e.message}") }
   audit = Audit {
     bank: options.bank,
