@@ -15,6 +15,13 @@ test "commas in an address don't hide the semicolons" {
     == ["2: Muster, A"]
 }
 
+test "the header is found after a blank line, and whatever its names contain" {
+  expect read_names("\u{feff}\r\nid;name\r\n1;Ann\r\n") == ["3: Ann"]
+  expect read_names("\"Booking\ncentre\";id;name\nZH;1;Ann\n") == ["3: Ann"]
+  expect read_names("id;name;\"Street, number, town, country\"\n1;Ann;Bern\n") == ["2: Ann"]
+  expect read_names("\n\nid,nom\n") fails Mistake { line: 3, .. }
+}
+
 test "a mistake comes with its line" {
   expect read_names("") fails Mistake { line: 1, message: "there's no column named id" }
   expect read_names("id,nom\n") fails Mistake { line: 1, message: "there's no column named name" }
