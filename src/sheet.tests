@@ -22,6 +22,35 @@ test "the header is found after a blank line, and whatever its names contain" {
   expect read_names("\n\nid,nom\n") fails Mistake { line: 3, .. }
 }
 
+type HeadingPiece = word | comma | semicolon | quote
+type HeadingLine = List<HeadingPiece> where it.size <= 6
+type BlankLines = Int where 0 <= it <= 2
+
+table text_of(piece: HeadingPiece) -> Str {
+  :word      => "town"
+  :comma     => ","
+  :semicolon => ";"
+  :quote     => "\""
+}
+
+test "any sound header is read, and a column that it lacks is put on its line" (
+  pieces: HeadingLine,
+  blank_lines: BlankLines,
+) {
+  separator: csv.Separator = each(',', ';')
+  lead = each("", "\u{feff}") + "\r\n".repeat(blank_lines)
+  first_line = each("", "other\n")
+  heading = first_line + pieces.map(piece => Text(text_of(piece))).join("")
+  var out = csv.Writer.for_programs(separator)
+  out.write_row([heading, "id", "name"])
+  out.write_row(["", "1", "Ann"])
+  file = lead + out.take_text()
+  expect read_names(file) == ["{blank_lines + first_line.count("\n") + 2}: Ann"]
+  expect read_names(file.replace("name", "nom")) fails Mistake { line, message }
+    and line == blank_lines + 1
+    and message == "there's no column named name"
+}
+
 test "a mistake comes with its line" {
   expect read_names("") fails Mistake { line: 1, message: "there's no column named id" }
   expect read_names("id,nom\n") fails Mistake { line: 1, message: "there's no column named name" }
