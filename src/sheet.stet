@@ -29,14 +29,14 @@ pub fn Row.filled_cell(self, column: Str) -> Text {
 pub fn each_row(file: [u8], columns: [Str], keywords: [Str], handle: fn(Row) fails Mistake)
     fails Mistake {
   text = file.utf8() else fail not_utf8(file)
-  separator = separator_of(text)
+  separator = separator_of(text, columns)
   {
     var reader = csv.named_reader(text, separator)
-    refuse_swallowed_rows(reader.names, 1, separator, keywords)
-    reader.rename_columns(name => unicode.trim(name).lower_ascii())
+    refuse_swallowed_rows(reader.names, reader.line, separator, keywords)
+    reader.rename_columns(column_name)
     for column in columns {
       if not reader.names.any(name => name == column) {
-        fail Mistake { line: 1, message: "there's no column named {column}" }
+        fail Mistake { line: reader.line, message: "there's no column named {column}" }
       }
     }
 
@@ -80,11 +80,21 @@ fn has_keyword(cell: Str, separator: csv.Separator, keywords: [Str]) -> Bool {
   cell.lines().any(line => line.split(separator).any(piece => keywords.has(unicode.trim(piece))))
 }
 
+fn column_name(heading: Str) -> Text { unicode.trim(heading).lower_ascii() }
+
 // Goes by the header alone, since commas in an address of several lines mislead a guess from the
 // rows.
-fn separator_of(text: Str) -> csv.Separator {
-  (header, _) = text.trim_start().cut('\n')
-  if header.count(";") > header.count(",") { ';' } else { ',' }
+fn separator_of(text: Str, columns: [Str]) -> csv.Separator {
+  if header_fit(text, ';', columns) > header_fit(text, ',', columns) { ';' } else { ',' }
+}
+
+// How many of `columns` the header names if it's read with this separator, and how many it has in
+// all.
+fn header_fit(text: Str, separator: csv.Separator, columns: [Str]) -> (Int, Int) {
+  var reader = csv.reader(text, separator)
+  _ = reader.next() catch csv.ParseError(_) { return (0, 0) }
+  names = reader.row.map(heading => column_name(heading))
+  (columns.count(column => names.any(name => name == column)), names.size)
 }
 
 fn not_utf8(file: [u8]) -> Mistake {
