@@ -287,6 +287,18 @@ test "the client data that a killed run left is removed by the next" with scenar
   })
 }
 
+test "Ctrl-C leaves no client data behind" with scenarios {
+  with_tool(() => {
+    scenarios.set_disk_fault(:slow(100ms))
+    run = scenarios.start_command("{command} --seed 1 --out pack")
+    scenarios.wait_for(10m, () => unfinished_files().any(name => name.ends_with("L0001.html")))
+    run.signal(:int)
+    expect run.wait_for_exit(1m) == 130
+    expect unfinished_files().is_empty()
+    expect read_file("pack/record.txt") is none
+  })
+}
+
 test "whatever fails, the pack is whole or isn't there" with scenarios {
   with_tool(() => check_all_or_nothing("{command} --seed 1 --out pack"))
 }
