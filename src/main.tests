@@ -1,4 +1,5 @@
 // These tests run the real main on a simulated machine.
+import unix
 import server/scenarios {
   CommandResult, check_all_or_nothing, check_concurrent, read_file, run_command, write_file,
 }
@@ -296,6 +297,32 @@ test "Ctrl-C leaves no client data behind" with scenarios {
     expect run.wait_for_exit(1m) == 130
     expect unfinished_files().is_empty()
     expect read_file("pack/record.txt") is none
+  })
+}
+
+type Ticks = Int where 0 <= it <= 100
+
+fn files_under(folder: Str) -> Map<Text, List<u8>> {
+  var found = Map<Text, List<u8>>()
+  for path, contents in scenarios.main_host().edit_disk(disk => disk.files) {
+    if path.cut_text("{folder}/").1 is some(name) { found[name] = contents }
+  }
+
+  found
+}
+
+test "whenever a run is asked to stop, it leaves the whole pack or nothing" (ticks: Ticks)
+    with scenarios {
+  signal: unix.SignalKind = each(:int, :term, :hup)
+  with_tool(() => {
+    expect run_command("{command} --seed 1 --out whole").exit_code == 0
+    scenarios.set_disk_fault(:slow(100ms), optional: true)
+    run = scenarios.start_command("{command} --seed 1 --out pack")
+    _ = run.wait_for_exit(100ms * ticks)
+    run.signal(signal)
+    expect run.wait_for_exit(1m) is not none
+    expect unfinished_files().is_empty()
+    expect files_under("pack").is_empty() or files_under("pack") == files_under("whole")
   })
 }
 
