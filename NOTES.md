@@ -45,5 +45,6 @@
   it would run as a formula, or an id that it would change, such as 007, gets a `'` in front, which
   isn't part of the id.
 - The output folder's parent has to exist, and only the user who ran the command can read the pack.
-- A run that's killed can leave a private .partial-tree-of-NAME folder beside the output, with client
-  data in it. The next run into that output removes it.
+- A run that's stopped by Ctrl-C, SIGTERM or SIGHUP removes its unfinished pack first, for up to a
+  minute. A second Ctrl-C, a kill or a power cut can leave a private .partial-tree-of-NAME folder
+  beside the output, with client data in it. The next run into that output removes it.

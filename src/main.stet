@@ -3,6 +3,7 @@
 import cli
 import file_trees
 import io
+import sockets
 import system
 import time
 import ./inputs
@@ -39,6 +40,9 @@ type Words = Text
   where not it.is_blank(), "can't be blank", system.raw_name_bytes(it) == it.bytes, "isn't UTF-8"
 
 type Address = List<Words> where it.size > 0, "is needed"
+
+// How long a run that's asked to stop may take to remove its unfinished pack.
+const cleanup_time = 1m
 
 data Failure { exit_code: u8, message: LogLine }
 
@@ -106,9 +110,14 @@ fn main() -> u8 {
     reply_to: options.reply_to.map(line => Text(line)),
   }
 
-  save(drawn, audit, options.out.path()) catch e {
+  // Ctrl-C cancels the save, which then removes the client data that it has written.
+  (_, received) = sockets.until_signal([:int, :term, :hup], cleanup_time, () => {
+    save(drawn, audit, options.out.path())
+  }) catch e {
     return io.report(3, "letterpack: can't save the pack: {e}")
   }
+
+  if received is some(signal) { Signals.exit_with_signal(signal) }
 
   Console.print(drawn.summary())
   0
