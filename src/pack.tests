@@ -88,3 +88,12 @@ test "the record and the summary name no client" (positions: List<Position>, pla
   words = text.split_in(not_letters).list()
   for owner in Owner.all { expect not words.has(owner.name) }
 }
+
+// With its mark, the second id would sort first.
+test "the record explains the marks that the worksheet puts on ids" {
+  holdings = [fixtures.holding("ann", "123", 1), fixtures.holding("ann", "900-1", 1)]
+  plan = SmallPlan { interval: 1, negative_interval: 1, zero_every: none }
+  files = files_of(pack_of(holdings, plan, []))
+  expect column(files["worksheet.csv"], "holding_id") == ["123", "'900-1"]
+  expect files["record.txt"].contains("Leave that ' out")
+}
