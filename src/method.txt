@@ -14,4 +14,7 @@ How to repeat the draw
    it, and at or below the total after it. One that's hit several times is selected once.
 
 worksheet.csv shows these steps for every holding. There and above, centimes are written as francs.
+The sheets put a ' before an id or a category such as 007, so that a spreadsheet won't change it.
+Leave that ' out in steps 2 and 5.
+
 Mailing instructions play no part in the draw, and no selected client is replaced.
