@@ -102,6 +102,9 @@ fn save(drawn: Pack, audit: Audit, folder: Path) {
 }
 
 fn main() -> u8 {
+  // A run that reports success has laid out all of the pack's files.
+  claim if result == 0 { Pack.each_file returned _ }
+
   options = cli.read<Options>("letterpack", reject_repeats: true) catch e { return cli.report(e) }
   drawn = draw(options) catch e { return io.report(e.exit_code, "letterpack: {e.message}") }
   audit = Audit {
