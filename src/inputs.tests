@@ -98,6 +98,8 @@ test "a holding that would spoil the draw is refused" {
     and said == message
 }
 
+const stray_quote = "a cell seems to contain other rows, so look for a stray quote"
+
 test "stray quotes can't put one client's rows inside another's holding" {
   separator = each(",", ";")
   between = each("", "cy,C1,cash,Loan,-900\n")
@@ -111,13 +113,8 @@ test "stray quotes can't put one client's rows inside another's holding" {
     file.replace(",", separator),
     plans("cash,1,,1"),
     clients_of([]),
-  ) fails Mistake {
-    line: 2,
-    message: "a cell seems to contain other rows, so look for a stray quote",
-  }
+  ) fails Mistake { line: 2, message: said } and said == stray_quote
 }
-
-const stray_quote = "a cell seems to contain other rows, so look for a stray quote"
 
 test "stray quotes can't give a no-mail client the next client's instructions" {
   expect clients("ann,Ann,\"Bern,de,no_mail,Ask Mr Frei\nbo,Bo,Genf\",fr,send,") fails Mistake {
