@@ -16,6 +16,13 @@
   two stray quotes make such a cell of the rows between them. In the mailing instructions a real
   address can look like that, so there the cell also has to have `send` or `no_mail` between its
   separators. The alternative is to allow several lines only in an address.
+- **Will the sheets be saved again as CSV?** They're written to be read, or filled in and saved as a
+  workbook. Excel takes an id such as MAR1 or DEC-26 for a date, can round an amount of more than 11
+  characters when it saves a CSV, and opens only 1,048,576 rows. Marking every id that has a digit
+  would stop the first, but would show C1001 as `'C1001`. Writing xlsx would stop the first two.
+- **Should every page of a long letter carry its reference?** Only the first page and the reply box
+  do, so a loose middle page doesn't say whose it is. The alternative is to repeat the reference in
+  the table's heading.
 
 ## Rules that must always hold
 1. Every holding at least as large as its category's interval is selected.
@@ -42,8 +49,8 @@
 - Letters and follow-ups are numbered in order of client id. A letter shows its reference and not the
   client's id, and has no date but the holdings' own.
 - The sheets are written with semicolons and a byte-order mark, for a Swiss spreadsheet. A cell that
-  it would run as a formula, or an id that it would change, such as 007, gets a `'` in front, which
-  isn't part of the id.
+  it would run as a formula, or an id that it would read as another number, such as 007, gets a `'`
+  in front, which isn't part of the id.
 - The output folder's parent has to exist, and only the user who ran the command can read the pack.
 - A run that's stopped by Ctrl-C, SIGTERM or SIGHUP removes its unfinished pack first, for up to a
   minute. A second Ctrl-C, a kill or a power cut can leave a private .partial-tree-of-NAME folder

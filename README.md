@@ -21,7 +21,8 @@ can predict the sample. Running the same command into another folder gives the s
 byte.
 
 It exits with 1 for a mistake in a file, which it names with the line, 2 for a wrong option or a file
-that can't be read, and 3 if the pack can't be saved, as when the folder already exists.
+that can't be read, and 3 if the pack can't be saved, as when the folder already exists. If the
+pack was saved and only the summary can't be printed, it exits with 101, or 141 for a closed pipe.
 
 ## What it reads
 Three UTF-8 CSV files with a header row, separated by commas or semicolons. Amounts are in francs, as
@@ -70,14 +71,17 @@ and instructions as they were read:
   letter. Nobody else is down for either.
 - The statement behind a letter or a follow-up has each of its client's holdings once and no one
   else's, and that client's name and address.
-- Each letter that's due is laid out once, from its own statement, and no other letter is.
+- In a run that exits with 0, each letter that's due is laid out, from its own statement. No other
+  letter is.
 
 The proofs begin once the files have been read, and end where the results are turned into text. They
 say nothing about a run that stops early.
 
 **Only tested:**
 - Reading the files, and refusing their mistakes. The draw relies on that for every holding to have a
-  plan and instructions, and for the totals to fit.
+  plan and instructions, and for the totals to fit. On generated files of all three kinds, two stray
+  quotes that join rows have to be refused, in whichever rows and column they are.
+- That the seed, the bank's name and the reply address reach the pack as they were typed.
 - What the letters, the lists and the record say, the order of the letters, and the name that each
   file is saved under. The example's pack is compared byte for byte. On generated holdings, the files
   have to agree with each other, and a letter mustn't change with what other clients hold.
@@ -86,7 +90,8 @@ say nothing about a run that stops early.
 - That a second run gives the same files, and that the order of the holdings' rows doesn't change the
   sample.
 - That a pack appears whole or not at all, through kills, power cuts, a failing disk and a second run
-  at the same time, that it never replaces another, and that only its owner can read it.
+  at the same time, that it never replaces another, and that only its owner can read it. A run
+  that's asked to stop leaves no unfinished files.
 
 **Checked at run time:** arithmetic never overflows silently. The program can read only its three
 inputs, and write only its output folder.
