@@ -1,4 +1,3 @@
-import arrays
 import random
 import ./fixtures { clients_of }
 import ./sheet { Mistake }
@@ -179,7 +178,8 @@ table text_of(prose: Prose) -> Str {
 
 // A header and three rows. Nothing reads the column of remarks.
 fn Export.rows(self) -> List<List<Text>> {
-  [first, second, third] = arrays.map(@prose, prose => Text(text_of(prose)))
+  texts = @prose.map(prose => Text(text_of(prose)))
+  (first, second, third) = (texts[0], texts[1], texts[2])
   rows: List<List<Text>> = match @input {
     :holdings => [
       ["client_id", "holding_id", "category", "description", "quantity", "value_chf", "remark"],
