@@ -44,6 +44,11 @@ in `1234.5` or `-1'234.50`.
 | | `negative_interval` | The step through the negative values. It's at most `interval`, which empty means too. `0.01` selects them all |
 | | `zero_every` | N selects every Nth holding of zero value, so `1` selects them all. Or `none` |
 
+Two stray quotes can make one cell of the rows between them, so a cell that seems to contain other
+rows is refused. That check goes by the cell's shape, and has two limits. It can refuse an honest
+cell of several lines, which is read once you join its lines. And it can miss a swallowed mailing row
+whose `mail` cell is also invalid.
+
 ## What it writes
 | In the new folder | Contents |
 |-|-|
@@ -54,6 +59,9 @@ in `1234.5` or `-1'234.50`.
 | worksheet.csv | Every holding's step along the running total, and the points that it hit |
 | reconciliation.csv | The sampled, unsampled and whole amounts, by category and in total |
 | record.txt | The seed, the plan, the starts, the inputs' SHA-256 and the steps for repeating the draw |
+
+The sheets are CSV. A spreadsheet may take an id such as MAR1 for a date, and may round a long amount
+when it saves a CSV. Excel opens only the first 1,048,576 rows.
 
 Two million holdings take about 13 seconds and 2 GB of memory.
 
