@@ -52,7 +52,7 @@ whose `mail` cell is also invalid.
 ## What it writes
 | In the new folder | Contents |
 |-|-|
-| letters/L0001.html, … | A letter for each selected client who takes mail, to print on A4 from a browser |
+| letters/L0001.html, … | A letter for each selected client who takes mail, to print on A4 from a browser. Its reference heads the table of holdings on every page |
 | checklist.csv | A row for each letter, with columns for tracking its reply |
 | follow-up.csv | A row for each selected client who is marked for no mail |
 | selection.csv | Each sampled holding, with the letter or follow-up that covers it |

@@ -50,6 +50,13 @@ fn plan_of(plan: SmallPlan) -> Plan {
 // A written sheet's rows after its header, without the quotes that the writer may put around cells.
 pub fn rows_of(sheet: Str) -> List<Text> { csv.rows(sheet, ';')[1..].map(cells => cells.join(";")) }
 
+// The rows that a browser repeats on each printed page of a letter's table.
+pub fn heading_rows(page: Str) -> List<Text> {
+  (_, some(table_on)) = page.cut_text("<table>\n<thead>") else panic("a letter has a table")
+  (heading, some(_)) = table_on.cut_text("</thead>") else panic("a table's heading ends")
+  heading.lines().map(row => Text(row))
+}
+
 pub fn line(client_id: Str, id: Str, value: Chf, hits: Int) -> Line {
   Line { holding: holding(client_id, id, value), before: 0, after: 0, hits }
 }

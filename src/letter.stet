@@ -19,6 +19,7 @@ pub fn page(statement: Statement, reference: Str, audit: Audit) -> Html {
   client = statement.client
   words = wording.in_language(client.language)
   subject = "{words.subject} {swiss_date(audit.as_of)}"
+  reference_line = "{words.reference} {reference}"
   """
     <!doctype html>
     <html lang="{client.language.name}">
@@ -28,10 +29,10 @@ pub fn page(statement: Statement, reference: Str, audit: Audit) -> Html {
     <header>{audit.bank}</header>
     <address class="recipient">{address_lines([client.name] + client.address)}</address>
     <h1>{subject}</h1>
-    <p>{words.reference} {reference}</p>
+    <p>{reference_line}</p>
     <p>{words.greeting}</p>
     <p>{words.request}</p>
-    {holdings_table(statement, words)}
+    {holdings_table(statement, reference_line, words)}
     <p>{words.notice}</p>
     <p>{words.closing}<br>{audit.bank}</p>
     <section class="reply">
@@ -56,12 +57,14 @@ fn address_lines(lines: [Text]) -> List<Html> {
   shown
 }
 
-fn holdings_table(statement: Statement, words: Wording) -> Html {
+// A browser repeats the <thead> on each printed page, so a loose page says which letter it's from.
+fn holdings_table(statement: Statement, reference_line: Str, words: Wording) -> Html {
   rows = statement.lines.map(line => holding_row(line.holding))
   total = money.for_people(statement.lines.sum(line => line.holding.value))
   """
     <table>
-    <thead><tr><th>{words.holding}</th><th>{words.description}</th><th class="figure">{words.quantity}</th><th class="figure">{words.value}</th></tr></thead>
+    <thead><tr><th colspan="4">{reference_line}</th></tr>
+    <tr><th>{words.holding}</th><th>{words.description}</th><th class="figure">{words.quantity}</th><th class="figure">{words.value}</th></tr></thead>
     <tbody>
     {rows}<tr class="total"><td colspan="3">{words.total}</td><td class="figure">{total}</td></tr>
     </tbody>

@@ -30,6 +30,7 @@ test "a letter prints all of its parts in order, and nothing else" {
     "{words.reference} L0001",
     words.greeting,
     words.request,
+    "{words.reference} L0001",
     words.holding,
     words.description,
     words.quantity,

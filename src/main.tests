@@ -3,7 +3,7 @@ import unix
 import server/scenarios {
   CommandResult, check_all_or_nothing, check_concurrent, read_file, run_command, write_file,
 }
-import ./fixtures { rows_of }
+import ./fixtures { heading_rows, rows_of }
 
 const plan_file = "category,interval,negative_interval,zero_every\ncash,1000000,10,none\n"
 
@@ -74,6 +74,66 @@ test "only a selected client who takes mail gets a letter" with scenarios {
       == ["F0001;bo;Bo Keller;;Ask Mr Frei;1;1;-10.00;-10.00;;;;"]
     expect rows_of(saved("pack/selection.csv"))
       == ["L0001;ann;A1;cash;Savings account;1000000.00;", "F0001;bo;B1;cash;Overdraft;-10.00;"]
+  })
+}
+
+// Runs the command on these rows, with a plan that selects every holding of CHF 100 or more.
+fn run_on(holdings: [Text], clients: [Text]) -> CommandResult {
+  write_file(
+    "holdings",
+    "client_id,holding_id,category,description,value_chf\n{holdings.join("\n")}",
+  )
+  write_file("mailing", "client_id,name,address,language,mail\n{clients.join("\n")}")
+  write_file("plan", "category,interval,negative_interval,zero_every\nCash,100,,none\n")
+  run_command("{command} --seed year-end --out pack")
+}
+
+test "a long letter has its reference above the column names that head each page" with scenarios {
+  with_tool(() => {
+    holdings = List.filled_by(60, at => "A,H{(at + 1).zero_pad(2)},Cash,Konto {at + 1},100")
+    expect run_on(holdings, ["A,Anna Muster,Seestrasse 12,de,send"]) == CommandResult {
+      stdout: "Sampled 60 of 60 holdings, CHF 6'000.00 of 6'000.00.\n"
+        + "Letters: 1. No-mail clients to follow up: 0.\n",
+    }
+
+    page = saved("pack/letters/L0001.html")
+    expect page.count("<td>Konto ") == 60 and page.count("<table>") == 1
+    expect heading_rows(page) == [
+      `<tr><th colspan="4">Referenz L0001</th></tr>`,
+      `<tr><th>Position</th><th>Bezeichnung</th><th class="figure">Bestand</th>`
+        + `<th class="figure">Wert in CHF</th></tr>`,
+    ]
+  })
+}
+
+test "each letter's table is headed by its own reference, in its language" with scenarios {
+  with_tool(() => {
+    holdings: List<Text> = [
+      "A,a1,Cash,Konto,100",
+      "B,b1,Cash,Compte,200",
+      "C,c1,Cash,Conto,300",
+      "D,d1,Cash,Account,-400",
+    ]
+    clients: List<Text> = [
+      "A,Anna Muster,Seestrasse 12,de,send",
+      "B,Luc Exemple,Rue du Lac 4,fr,send",
+      "C,Giulia Esempio,Via Nassa 9,it,send",
+      "D,Jane Example,1 Example Square,,send",
+    ]
+    expect run_on(holdings, clients) == CommandResult {
+      stdout: "Sampled 4 of 4 holdings, CHF 200.00 of 200.00.\n"
+        + "Letters: 4. No-mail clients to follow up: 0.\n",
+    }
+
+    for (reference, heading) in [
+      ("L0001", "Referenz L0001"),
+      ("L0002", "Référence L0002"),
+      ("L0003", "Riferimento L0003"),
+      ("L0004", "Reference L0004"),
+    ] {
+      expect heading_rows(saved("pack/letters/{reference}.html"))[0]
+        == "<tr><th colspan=\"4\">{heading}</th></tr>"
+    }
   })
 }
 

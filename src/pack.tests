@@ -58,7 +58,8 @@ test "the files agree on who was selected, and on who gets which letter" (
   expect files.count((name, _) => name.starts_with("letters/")) == mailed.size
   for at, reference in column(files["checklist.csv"], "reference") {
     page = files["letters/{reference}.html"]
-    expect page.contains("Reference {reference}")
+    expect page.contains("<p>Reference {reference}</p>")
+    expect fixtures.heading_rows(page)[0] == "<tr><th colspan=\"4\">Reference {reference}</th></tr>"
     for owner in Owner.all {
       expect page.contains("of {owner.name}") == (owner.name == mailed[at])
     }

@@ -142,6 +142,8 @@ def check_letters(holdings, mail, selected):
         letter = Path(f"pack/letters/{row['reference']}.html").read_text(encoding="utf-8")
         assert set(re.findall(r"\bC\d+", letter)) == {row["client_id"]}
         assert sorted(re.findall(r"\bH\d+", letter)) == sorted(owned[row["client_id"]])
+        assert set(re.findall(r"\b[LF]\d+", letter)) == {row["reference"]}
+        assert f'<thead><tr><th colspan="4">Referenz {row["reference"]}</th></tr>' in letter
 
         # Each holding is shown with its own value, and then comes their total.
         values = [owned[row["client_id"]][id] for id in re.findall(r"\bH\d+", letter)]

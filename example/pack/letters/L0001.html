@@ -30,7 +30,8 @@
 Bestände zu bestätigen. Bitte vergleichen Sie die folgenden Positionen mit Ihren Unterlagen
 und antworten Sie in jedem Fall, auch wenn alles stimmt.</p>
 <table>
-<thead><tr><th>Position</th><th>Bezeichnung</th><th class="figure">Bestand</th><th class="figure">Wert in CHF</th></tr></thead>
+<thead><tr><th colspan="4">Referenz L0001</th></tr>
+<tr><th>Position</th><th>Bezeichnung</th><th class="figure">Bestand</th><th class="figure">Wert in CHF</th></tr></thead>
 <tbody>
 <tr><td>1001-01</td><td>Privatkonto CHF</td><td class="figure"></td><td class="figure">182&#39;340.15</td></tr>
 <tr><td>1001-30</td><td>Goldbarren 1 kg</td><td class="figure">2</td><td class="figure">151&#39;200.00</td></tr>

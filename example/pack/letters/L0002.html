@@ -30,7 +30,8 @@
 de confirmer leurs positions. Nous vous prions de comparer les positions suivantes avec vos
 documents et de répondre dans tous les cas, même si tout est exact.</p>
 <table>
-<thead><tr><th>Position</th><th>Désignation</th><th class="figure">Quantité</th><th class="figure">Valeur en CHF</th></tr></thead>
+<thead><tr><th colspan="4">Référence L0002</th></tr>
+<tr><th>Position</th><th>Désignation</th><th class="figure">Quantité</th><th class="figure">Valeur en CHF</th></tr></thead>
 <tbody>
 <tr><td>1002-01</td><td>Compte courant EUR</td><td class="figure">EUR 44&#39;800.00</td><td class="figure">42&#39;112.00</td></tr>
 <tr><td>1002-02</td><td>Crédit lombard</td><td class="figure"></td><td class="figure">-350&#39;000.00</td></tr>

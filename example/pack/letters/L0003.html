@@ -30,7 +30,8 @@
 di confermare le proprie posizioni. La preghiamo di confrontare le seguenti posizioni con i
 Suoi documenti e di rispondere in ogni caso, anche se tutto è corretto.</p>
 <table>
-<thead><tr><th>Posizione</th><th>Descrizione</th><th class="figure">Quantità</th><th class="figure">Valore in CHF</th></tr></thead>
+<thead><tr><th colspan="4">Riferimento L0003</th></tr>
+<tr><th>Posizione</th><th>Descrizione</th><th class="figure">Quantità</th><th class="figure">Valore in CHF</th></tr></thead>
 <tbody>
 <tr><td>1003-01</td><td>Conto corrente CHF</td><td class="figure"></td><td class="figure">0.00</td></tr>
 <tr><td>1003-30</td><td>Conto metalli oro</td><td class="figure">110 oz</td><td class="figure">258&#39;654.00</td></tr>

@@ -30,7 +30,8 @@
 Please compare the following holdings with your own records, and reply in any case, even if
 everything is correct.</p>
 <table>
-<thead><tr><th>Holding</th><th>Description</th><th class="figure">Quantity</th><th class="figure">Value in CHF</th></tr></thead>
+<thead><tr><th colspan="4">Reference L0004</th></tr>
+<tr><th>Holding</th><th>Description</th><th class="figure">Quantity</th><th class="figure">Value in CHF</th></tr></thead>
 <tbody>
 <tr><td>1005-01</td><td>Current account GBP</td><td class="figure">GBP -1&#39;200.00</td><td class="figure">-1&#39;338.00</td></tr>
 <tr><td>1005-02</td><td>Savings account CHF</td><td class="figure"></td><td class="figure">0.00</td></tr>
