@@ -97,7 +97,8 @@ test "a holding that would spoil the draw is refused" {
     and said == message
 }
 
-const stray_quote = "a cell seems to contain other rows, so look for a stray quote"
+const stray_quote =
+  "a cell seems to contain other rows, so look for a stray quote, or join the cell's lines"
 
 test "stray quotes can't put one client's rows inside another's holding" {
   separator = each(",", ";")

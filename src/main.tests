@@ -230,6 +230,39 @@ test "a mistake in the plan or the instructions names that file" with scenarios 
   })
 }
 
+test "an honest cell that looks like two rows is read once its lines are joined" with scenarios {
+  with_tool(() => {
+    clients: List<Text> = ["A,Anna Muster,Seestrasse 12,de,send"]
+    expect run_on(["A,a1,Cash,\"Gold bars, fine\nnos. 1, 2, 3, 4\",500"], clients)
+      == CommandResult {
+        exit_code: 1,
+        stderr: "letterpack: holdings: line 2: a cell seems to contain other rows, "
+          + "so look for a stray quote, or join the cell's lines\n",
+      }
+
+    expect files_under("pack").is_empty()
+    expect run_on([`A,a1,Cash,"Gold bars, fine, nos. 1, 2, 3, 4",500`], clients) == CommandResult {
+      stdout: "Sampled 1 of 1 holdings, CHF 500.00 of 500.00.\n"
+        + "Letters: 1. No-mail clients to follow up: 0.\n",
+    }
+
+    expect saved("pack/letters/L0001.html").contains("<td>Gold bars, fine, nos. 1, 2, 3, 4</td>")
+  })
+}
+
+test "an address with many commas needn't have its lines joined" with scenarios {
+  with_tool(() => {
+    (street, town) = ("Flat 4, Tower 2, 18 Example Road", "Wan Chai, Hong Kong, China")
+    client = "A,Jane Example,\"{street}\n{town}\",en,send"
+    expect run_on(["A,a1,Cash,Account,500"], [client]) == CommandResult {
+      stdout: "Sampled 1 of 1 holdings, CHF 500.00 of 500.00.\n"
+        + "Letters: 1. No-mail clients to follow up: 0.\n",
+    }
+
+    expect saved("pack/letters/L0001.html").contains("<div>{street}</div><div>{town}</div>")
+  })
+}
+
 test "a wrong option or a missing file exits with 2" with scenarios {
   with_tool(() => {
     expect run_command("{command} --out pack").exit_code == 2

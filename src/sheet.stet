@@ -57,7 +57,8 @@ fn refuse_swallowed_rows(cells: [Text], line: Int, separator: csv.Separator, key
         and (keywords.is_empty() or has_keyword(cell, separator, keywords)) {
       fail Mistake {
         line,
-        message: "a cell seems to contain other rows, so look for a stray quote",
+        message: "a cell seems to contain other rows, so look for a stray quote, "
+          + "or join the cell's lines",
       }
     }
   }
