@@ -137,6 +137,49 @@ test "each letter's table is headed by its own reference, in its language" with 
   })
 }
 
+test "letters and follow-ups are each numbered by client id, alike in every list" with scenarios {
+  with_tool(() => {
+    holdings: List<Text> = [
+      "E,e1,Cash,Account,500",
+      "C,c2,Cash,Account,350",
+      "A,a1,Cash,Account,100",
+      "D,d1,Cash,Account,400",
+      "C,c1,Cash,Account,300",
+      "B,b1,Cash,Account,200",
+      "B,b2,Cash,Account,0",
+    ]
+    clients: List<Text> = [
+      "E,Client E,,en,no_mail",
+      "D,Client D,Weg 4,en,send",
+      "C,Client C,,en,no_mail",
+      "B,Client B,Weg 2,en,send",
+      "A,Client A,,en,no_mail",
+    ]
+    expect run_on(holdings, clients) == CommandResult {
+      stdout: "Sampled 6 of 7 holdings, CHF 1'850.00 of 1'850.00.\n"
+        + "Letters: 2. No-mail clients to follow up: 3.\n",
+    }
+
+    expect rows_of(saved("pack/follow-up.csv")) == [
+      "F0001;A;Client A;;;1;1;100.00;100.00;;;;",
+      "F0002;C;Client C;;;2;2;650.00;650.00;;;;",
+      "F0003;E;Client E;;;1;1;500.00;500.00;;;;",
+    ]
+    expect rows_of(saved("pack/checklist.csv")) == [
+      "L0001;B;Client B;Weg 2;;2;1;200.00;200.00;;;;;",
+      "L0002;D;Client D;Weg 4;;1;1;400.00;400.00;;;;;",
+    ]
+    expect rows_of(saved("pack/selection.csv")) == [
+      "L0001;B;b1;Cash;Account;200.00;",
+      "L0002;D;d1;Cash;Account;400.00;",
+      "F0001;A;a1;Cash;Account;100.00;",
+      "F0002;C;c1;Cash;Account;300.00;",
+      "F0002;C;c2;Cash;Account;350.00;",
+      "F0003;E;'e1;Cash;Account;500.00;",  // The sheets mark e1 as they do 1E5.
+    ]
+  })
+}
+
 // The hash and the starts were worked out with Python's hashlib.
 test "the record has the seed, the plan, the starts and the totals" with scenarios {
   with_tool(() => {

@@ -70,6 +70,28 @@ test "the files agree on who was selected, and on who gets which letter" (
   }
 }
 
+test "each client has a reference of their own, which is the same in every list" (
+  positions: List<Position>,
+  plan: SmallPlan,
+  no_mail: List<Owner>,
+) {
+  files = files_of(pack_of(holdings_of(positions), plan, no_mail))
+  var owners = Map<Text, Text>()
+  for (name, prefix) in [("checklist.csv", "L"), ("follow-up.csv", "F")] {
+    client_ids = column(files[name], "client_id")
+    expect client_ids.is_sorted()
+    for at, reference in column(files[name], "reference") {
+      expect reference == "{prefix}000{at + 1}"
+      owners[reference] = client_ids[at]
+    }
+  }
+
+  holders = column(files["selection.csv"], "client_id")
+  for at, reference in column(files["selection.csv"], "reference") {
+    expect owners.get(reference) == holders[at]
+  }
+}
+
 test "a letter doesn't depend on what anyone else holds" (
   positions: List<Position>,
   plan: SmallPlan,

@@ -156,12 +156,26 @@ def check_letters(holdings, mail, selected):
         assert row["sampled_chf"] == francs(sum(own[id] for id in own if id in selected))
 
 
+def check_references():
+    references = {}
+    for prefix, name in [("L", "checklist.csv"), ("F", "follow-up.csv")]:
+        rows = read_sheet(name)
+        assert len(rows) > 1
+        for number, row in enumerate(rows, start=1):
+            assert row["reference"] == f"{prefix}{number:04}", row
+            references[row["client_id"]] = row["reference"]
+
+    for row in read_sheet("selection.csv"):
+        assert row["reference"] == references[row["client_id"]], row
+
+
 def main():
     holdings, mail = make_inputs()
     run("pack")
     selected = check_worksheet(holdings)
     check_sample(holdings, selected)
     check_letters(holdings, mail, selected)
+    check_references()
 
     # Only its owner can read the pack, and a second run gives the same bytes.
     assert all(path.stat().st_mode & 0o077 == 0 for path in [Path("pack"), *Path("pack").rglob("*")])
