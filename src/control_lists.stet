@@ -8,8 +8,24 @@ pub fn letter_reference(position: Int) -> Text { "L{(position + 1).zero_pad(4)}"
 
 fn follow_up_reference(position: Int) -> Text { "F{(position + 1).zero_pad(4)}" }
 
+// No two letters or follow-ups have the same reference, however many there are.
+pub proof fn references_are_distinct(one: Size, other: Size) {
+  claim if one != other { letter_reference(one) != letter_reference(other) }
+  claim if one != other { follow_up_reference(one) != follow_up_reference(other) }
+  claim letter_reference(one) != follow_up_reference(other)
+}
+
+// Whether a row begins with the reference for a position in `statements`, and that client's id.
+spec fn is_filed_under(row: [Text], statements: [Statement], reference: fn(Int) -> Text) -> Bool {
+  row.size >= 2 and any position in 0..statements.size {
+    row[0] == reference(position) and row[1] == statements[position].client_id
+  }
+}
+
 // Has a row for each letter.
 pub fn checklist(post: Mailing) -> Text {
+  claim before sheet.Writer.add_row(_, row) { is_filed_under(row, post.letters, letter_reference) }
+
   client_list(post.letters, letter_reference, [
     "sent_on", "reminded_on", "reply_on", "agrees", "checked_by",
   ])
@@ -17,6 +33,10 @@ pub fn checklist(post: Mailing) -> Text {
 
 // Has a row for each selected client who is marked for no mail.
 pub fn follow_up_list(post: Mailing) -> Text {
+  claim before sheet.Writer.add_row(_, row) {
+    is_filed_under(row, post.follow_ups, follow_up_reference)
+  }
+
   client_list(post.follow_ups, follow_up_reference, [
     "procedure", "done_on", "result", "checked_by",
   ])
@@ -48,6 +68,11 @@ fn client_list(statements: [Statement], reference: fn(Int) -> Text, to_fill_in: 
 
 // Has a row for each sampled holding, with the letter or follow-up that covers it.
 pub fn selection(post: Mailing) -> Text {
+  claim before sheet.Writer.add_row(_, row) {
+    is_filed_under(row, post.letters, letter_reference)
+      or is_filed_under(row, post.follow_ups, follow_up_reference)
+  }
+
   var out = sheet.Writer.new(
     words: ["reference", "client_id", "holding_id", "category", "description"],
     figures: ["value_chf"],

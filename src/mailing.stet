@@ -19,6 +19,13 @@ pub type Statement {
 pub type Mailing { pub readonly letters: List<Statement>, pub readonly follow_ups: List<Statement> }
   claim every letter in @letters { letter.client.mail is :send }
   claim every follow_up in @follow_ups { follow_up.client.mail is :no_mail }
+  claim is_in_client_order(@letters), is_in_client_order(@follow_ups)
+
+spec fn is_in_client_order(statements: [Statement]) -> Bool {
+  every later in 0..statements.size {
+    every earlier in 0..later { statements[earlier].client_id <= statements[later].client_id }
+  }
+}
 
 spec fn is_selected(client_id: Str, lines: [Line]) -> Bool {
   any line in lines { line.holding.client_id == client_id and line.hits > 0 }
@@ -36,6 +43,7 @@ pub spec fn count_for(client_id: Str, statements: [Statement]) -> Int {
 }
 
 fn statements_of(lines: [Line], clients: Map<Text, Client>) -> List<Statement> {
+  claim is_in_client_order(result)
   claim every statement in result { is_due(statement, lines, clients) }
   claim every line in lines {
     if line.hits > 0 { count_for(line.holding.client_id, result) == 1 }
@@ -96,6 +104,12 @@ pub fn Mailing.new(lines: [Line], clients: Map<Text, Client>) -> Mailing {
   for at, statement in statements {
     invariant every id: Text {
       count_for(id, letters) + count_for(id, follow_ups) == count_for(id, statements[..at])
+    }
+
+    invariant is_in_client_order(letters), is_in_client_order(follow_ups)
+    invariant every next in at..statements.size {
+      (every done in letters { done.client_id <= statements[next].client_id })
+        and every done in follow_ups { done.client_id <= statements[next].client_id }
     }
 
     match statement.client.mail {
