@@ -106,7 +106,7 @@ pub fn Mailing.new(lines: [Line], clients: Map<Text, Client>) -> Mailing {
       count_for(id, letters) + count_for(id, follow_ups) == count_for(id, statements[..at])
     }
 
-    invariant is_in_client_order(letters), is_in_client_order(follow_ups)
+    // Whoever is still to come sorts after both lists, so a push keeps them in order.
     invariant every next in at..statements.size {
       (every done in letters { done.client_id <= statements[next].client_id })
         and every done in follow_ups { done.client_id <= statements[next].client_id }

@@ -239,6 +239,8 @@ pub fn draw(holdings: [Holding], plans: Map<Text, Plan>, seed: Str) -> List<Walk
 
     invariant every walk in walks { is_planned(walk, plans, seed) }
     invariant every done in 0..at { walks[done].lines.map(line => line.holding) == groups[done] }
+
+    // No large holding has been missed so far.
     invariant every done in 0..at {
       every holding in groups[done] {
         if is_large(holding, plans) { selects(walks[done], holding) }
