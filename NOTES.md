@@ -44,8 +44,8 @@ None.
   browser repeats on each printed page. It reads as the line under the subject does, such as
   `Referenz L0002`, and has neither the client's name nor their id.
 - The sheets are CSV, with semicolons and a byte-order mark, for a Swiss spreadsheet. A cell that it
-  would run as a formula, or an id that it would read as another number, such as 007, gets a `'` in
-  front, which isn't part of the id.
+  would run as a formula, or an id that it might read as another number, such as 007 or e1, gets a
+  `'` in front, which isn't part of the id.
 - The output folder's parent has to exist, and only the user who ran the command can read the pack.
 - A run that's stopped by Ctrl-C, SIGTERM or SIGHUP removes its unfinished pack first, for up to a
   minute. A second Ctrl-C, a kill or a power cut can leave a private .partial-tree-of-NAME folder

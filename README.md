@@ -81,6 +81,9 @@ and instructions as they were read:
   else's, and that client's name and address.
 - In a run that exits with 0, each letter that's due is laid out, from its own statement. No other
   letter is.
+- Letters and follow-ups are each in order of client id, and no two of them share a reference.
+- Wherever the checklist, the follow-up list or selection.csv has a row, its reference is that of
+  the client whose id is beside it. That client's letter is laid out under the same one.
 
 The proofs begin once the files have been read, and end where the results are turned into text. They
 say nothing about a run that stops early.
@@ -90,9 +93,12 @@ say nothing about a run that stops early.
   plan and instructions, and for the totals to fit. On generated files of all three kinds, two stray
   quotes that join rows have to be refused, in whichever rows and column they are.
 - That the seed, the bank's name and the reply address reach the pack as they were typed.
-- What the letters, the lists and the record say, the order of the letters, and the name that each
-  file is saved under. The example's pack is compared byte for byte. On generated holdings, the files
-  have to agree with each other, and a letter mustn't change with what other clients hold.
+- What the letters and the record say, which rows the lists have and what's in their other cells,
+  and the name that each file is saved under. The example's pack is compared byte for byte. On
+  generated holdings, the files have to agree with each other, and a letter mustn't change with what
+  other clients hold.
+- That references count up from L0001 and F0001, and that each letter's table is headed by its own
+  reference and no other.
 - That the worksheet repeats the draw, and how many points each holding hit. Every cell is compared
   with a separate implementation of the record's steps, on 200,000 holdings.
 - That a second run gives the same files, and that the order of the holdings' rows doesn't change the
@@ -104,5 +110,6 @@ say nothing about a run that stops early.
 **Checked at run time:** arithmetic never overflows silently. The program can read only its three
 inputs, and write only its output folder.
 
-**Not checked:** how a letter looks in print, and whether its address fits your envelopes. Print one
-first, and have a native speaker read the wording in src/wording.stet.
+**Not checked:** how a letter looks in print, whether your browser repeats the table's heading on
+each page, and whether the address fits your envelopes. Print a long one first, and have a native
+speaker read the wording in src/wording.stet.
