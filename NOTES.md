@@ -12,10 +12,14 @@ None.
    list and no letter. Nobody is asked in their place.
 5. The same holdings, plan and seed always give the same sample, and the worksheet is enough to
    repeat it.
-6. A pack is written whole or not at all, and never over an earlier one.
+6. A pack or an evaluation is written whole or not at all, and never over an earlier one.
 7. Every letter's table has that letter's own reference in its heading, and no other.
 8. No two clients share a reference, and every list gives a client the same one. So selection.csv
-   puts each sampled holding under its own client's reference.
+   puts each sampled holding under its own client's reference, and so does results.csv.
+9. Each sampled holding is exactly one of agreed, different and open, and their values add up to the
+   sampled amount. Without an answer, it's never agreed and no upper limit covers it.
+10. In each direction, found ≤ projected ≤ upper limit. A difference in the other direction never
+    offsets them.
 
 ## Other rules
 - A letter lists all that its client holds, in every category. It doesn't say which were sampled.
@@ -25,7 +29,7 @@ None.
 - Any mistake in a file stops the run at the first one, and nothing is written. No row is skipped,
   apart from one whose cells are all empty.
 - A cell may have several lines, unless a line break in it has enough separators before it to finish
-  its row and enough after it to begin another. That's refused in all three files, with advice to
+  its row and enough after it to begin another. That's refused in every file, with advice to
   look for a stray quote or join the cell's lines. In the mailing instructions a real address can
   look like that, so there the cell also has to have `send` or `no_mail` between its separators. This
   check isn't to be sharpened.
@@ -50,3 +54,16 @@ None.
 - A run that's stopped by Ctrl-C, SIGTERM or SIGHUP removes its unfinished pack first, for up to a
   minute. A second Ctrl-C, a kill or a power cut can leave a private .partial-tree-of-NAME folder
   beside the output, with client data in it. The next run into that output removes it.
+- An evaluation is saved by the same rules as a pack.
+- An id in the replies means the one that the sheets write that way, if the holdings have it, and
+  otherwise itself. The client is found first, and then the holding among that client's.
+- A row of the replies is checked even if its `confirmed_chf` is empty. If that row is for an
+  unsampled holding, it's then left out of the results.
+- A mistake in the replies is reported with no id, name or amount.
+- An extra holding still counts as unsampled, so its stratum is still scaled and still counts for the
+  upper limit's first part. It's `extra` even if the client agrees, and is in none of the numbers and
+  values agreed, different and open. Those values are the books', with their signs.
+- An evaluation with a figure above CHF 92'233'720'368'547'758.07 is refused. An upper limit that
+  isn't yet known isn't worked out, so it can't be too large.
+- evaluation.csv is in order of category. Its total is the last row, and has no category.
+- An evaluation's record.txt begins with the draw's, unchanged, and names no client either.
