@@ -3,7 +3,8 @@
 import unicode
 import ./mailing { Client, Language, Mail }
 import ./money { Chf }
-import ./sample { Holding, Plan, PositiveChf }
+import ./replies { Replies }
+import ./sample { Holding, Plan, PositiveChf, Walk }
 import ./sheet { Row }
 import ./stride
 
@@ -122,4 +123,50 @@ fn read_holding(row: Row) -> Holding {
     quantity: row.cell("quantity"),
     value: read_amount(row, "value_chf"),
   }
+}
+
+// The value of each of a client's holdings, by its id.
+data Book { values: Map<Text, Chf> = Map(), is_selected: Bool = false }
+
+fn books_of(walks: [Walk]) -> Map<Text, Book> {
+  var books = Map<Text, Book>()
+  for walk in walks {
+    for line in walk.lines {
+      edit book = books.get_or_insert(line.holding.client_id, Book {})
+      book.values[line.holding.id] = line.holding.value
+      if line.is_selected() { book.is_selected = true }
+    }
+  }
+
+  books
+}
+
+// A client can dispute anything in their letter, so a row may be for any holding of a selected
+// client. Its value has to be the holding's, or the reply would be to some other question.
+pub fn read_replies(file: [u8], walks: [Walk]) -> Replies {
+  books = books_of(walks)
+  var answers = Replies {}, first_lines = Map<(Text, Text), Int>()
+  sheet.each_row(file, ["client_id", "holding_id", "value_chf", "confirmed_chf"], [], row => {
+    client_id =
+      row.find_id("client_id", books) else fail row.mistake("the holdings have no such client_id")
+    book = books[client_id]
+    id = row.find_id("holding_id", book.values)
+      else fail row.mistake("this client has no such holding_id")
+    if not book.is_selected { fail row.mistake("this client wasn't selected") }
+
+    first_line = first_lines.get_or_insert((client_id, id), row.line())
+    if first_line != row.line() {
+      fail row.mistake("line {first_line} is for the same holding")
+    }
+
+    if read_amount(row, "value_chf") != book.values[id] {
+      fail row.mistake("value_chf isn't this holding's value")
+    }
+
+    if not row.cell("confirmed_chf").is_empty() {
+      answers.add(client_id, id, read_amount(row, "confirmed_chf"))
+    }
+  })
+
+  answers
 }

@@ -21,6 +21,23 @@ pub fn Row.filled_cell(self, column: Str) -> Text {
   text
 }
 
+// Finds an id that may have been copied from one of our sheets, with the marks that a Writer adds.
+// It's matched as the sheets write it, or else as it stands.
+pub fn Row.find_id<V>(self, column: Str, known: Map<Text, V>) -> Text? {
+  text = @cell(column)
+  unmarked = csv.unescape_formula(text)
+  if unmarked != text and known.has(unmarked) and as_word(unmarked) == text { return unmarked }
+  if known.has(text) { text } else { none }
+}
+
+// What a Writer puts in a column of words for this text.
+fn as_word(text: Str) -> Text {
+  var out = csv.Writer.for_people(';', [:words])
+  out.write_cell(text)
+  rows = csv.rows(out.take_text(), ';') catch _ { panic("the writer's CSV is valid") }
+  rows[0][0]
+}
+
 // Passes on each row after the header, which has to name all of `columns`. Rows whose cells are all
 // empty are left out, since spreadsheets add them at the end.
 //
