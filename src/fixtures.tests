@@ -4,7 +4,9 @@ import time
 import ./letter { Audit }
 import ./mailing { Client }
 import ./money { Chf }
-import ./sample { Holding, Line, Plan }
+import ./replies { Replies }
+import ./sample { Holding, Line, Plan, Stratum, Walk }
+import ./stride { Stride }
 
 pub type Owner = ann | bo | cy
 pub type Category = bonds | cash
@@ -59,6 +61,18 @@ pub fn heading_rows(page: Str) -> List<Text> {
 
 pub fn line(client_id: Str, id: Str, value: Chf, hits: Int) -> Line {
   Line { holding: holding(client_id, id, value), before: 0, after: 0, hits }
+}
+
+// The interval is in centimes, or in holdings for the zero stratum.
+pub fn walk(stratum: Stratum, interval: Int, lines: [Line]) -> Walk {
+  Walk { category: "cash", stratum, stride: Stride { start: 1, interval }, lines }
+}
+
+// Ann's confirmed amounts, by holding id.
+pub fn replies_of(amounts: [(Str, Chf)]) -> Replies {
+  var answers = Replies {}
+  for (id, confirmed) in amounts { answers.add("ann", id, confirmed) }
+  answers
 }
 
 // Instructions for every Owner.
