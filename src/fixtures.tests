@@ -37,6 +37,21 @@ pub fn holdings_of(positions: [Position]) -> List<Holding> {
   holdings
 }
 
+// A holding, and what its client would confirm.
+pub data Answered { position: Position, confirmed: Centimes? }
+
+// The replies for `holdings_of` these positions.
+pub fn replies_to(book: [Answered]) -> Replies {
+  var answers = Replies {}
+  for at, entry in book {
+    if entry.confirmed is some(centimes) {
+      answers.add(entry.position.owner.name, "H{at}", Chf.units(centimes))
+    }
+  }
+
+  answers
+}
+
 pub fn plans_of(bonds: SmallPlan, cash: SmallPlan) -> Map<Text, Plan> {
   Map.of_pairs([("bonds", plan_of(bonds)), ("cash", plan_of(cash))])
 }

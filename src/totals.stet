@@ -4,7 +4,7 @@ import ./sample { Line, Walk }
 
 pub data Tally { count: Int = 0, value: Chf = 0 }
 
-fn Tally.add(edit self, more: Tally) {
+pub fn Tally.add(edit self, more: Tally) {
   @count += more.count
   @value += more.value
 }
