@@ -1,5 +1,6 @@
 // The lists on which auditors track their requests. Each ends with empty columns to fill in.
 import ./mailing { Mailing, Statement }
+import ./sample { Holding }
 import ./sheet
 
 // A reference, and not a client's id, names a letter's file. Ids are confidential, and two of them
@@ -20,6 +21,17 @@ spec fn is_filed_under(row: [Text], statements: [Statement], reference: fn(Int) 
   row.size >= 2 and any position in 0..statements.size {
     row[0] == reference(position) and row[1] == statements[position].client_id
   }
+}
+
+// Each selected client's reference by their id, in the order of selection.csv.
+pub fn references(post: Mailing) -> Map<Text, Text> {
+  var by_client = Map<Text, Text>()
+  for position, letter in post.letters { by_client[letter.client_id] = letter_reference(position) }
+  for position, follow_up in post.follow_ups {
+    by_client[follow_up.client_id] = follow_up_reference(position)
+  }
+
+  by_client
 }
 
 // Has a row for each letter.
@@ -66,6 +78,10 @@ fn client_list(statements: [Statement], reference: fn(Int) -> Text, to_fill_in: 
   out.finish()
 }
 
+pub const selection_words: List<Text> = [
+  "reference", "client_id", "holding_id", "category", "description",
+]
+
 // Has a row for each sampled holding, with the letter or follow-up that covers it.
 pub fn selection(post: Mailing) -> Text {
   claim before sheet.Writer.add_row(_, row) {
@@ -73,11 +89,8 @@ pub fn selection(post: Mailing) -> Text {
       or is_filed_under(row, post.follow_ups, follow_up_reference)
   }
 
-  var out = sheet.Writer.new(
-    words: ["reference", "client_id", "holding_id", "category", "description"],
-    figures: ["value_chf"],
-    blanks: ["confirmed_chf"],
-  )
+  var out =
+    sheet.Writer.new(words: selection_words, figures: ["value_chf"], blanks: ["confirmed_chf"])
   for position, letter in post.letters { add_sampled(edit out, letter_reference(position), letter) }
   for position, follow_up in post.follow_ups {
     add_sampled(edit out, follow_up_reference(position), follow_up)
@@ -88,15 +101,17 @@ pub fn selection(post: Mailing) -> Text {
 
 fn add_sampled(edit out: sheet.Writer, reference: Str, statement: Statement) {
   for line in statement.lines {
-    if not line.is_selected() { continue }
-    holding = line.holding
-    out.add_row([
-      reference,
-      holding.client_id,
-      holding.id,
-      holding.category,
-      holding.description,
-      holding.value.text(),
-    ])
+    if line.is_selected() { out.add_row(selection_row(reference, line.holding)) }
   }
+}
+
+pub fn selection_row(reference: Str, holding: Holding) -> List<Text> {
+  [
+    reference,
+    holding.client_id,
+    holding.id,
+    holding.category,
+    holding.description,
+    holding.value.text(),
+  ]
 }
