@@ -1,11 +1,13 @@
-// letterpack reads the auditors' files, draws the sample and saves the pack. It exits with 1 for a
-// mistake in a file, 2 for a wrong option or a file that can't be read, and 3 if it can't save.
+// letterpack reads the auditors' files, draws the sample and saves the pack, or with --replies
+// their evaluation. It exits with 1 for a mistake in a file, 2 for a wrong option or a file that
+// can't be read, and 3 if it can't save.
 import cli
 import file_trees
 import io
 import sockets
 import system
 import time
+import ./evaluation { Evaluation }
 import ./inputs
 import ./letter { Audit }
 import ./pack { Pack }
@@ -21,6 +23,7 @@ data Options {
   as_of: time.Date,    // the day on which the holdings were valued
   bank: Words,         // the bank's name, which heads each letter
   reply_to: Address,   // a line of the auditors' address; give this once for each line
+  replies: cli.File?,  // selection.csv with confirmed_chf filled in; evaluates the draw
   out: cli.File,       // the folder to create
 }
 
@@ -32,6 +35,7 @@ Options is cli.Cli {
   as_of as "--as-of YYYY-MM-DD",
   bank as "--bank NAME",
   reply_to as "--reply-to LINE",
+  replies as "--replies FILE",
   out as "--out FOLDER"
 }
 
@@ -92,21 +96,49 @@ fn draw(options: Options) -> Pack {
   Pack.new(holdings, clients, sources)
 }
 
+fn evaluate(drawn: Pack, file: cli.File) -> Evaluation {
+  replies_file = read_input(file.path())
+  answers = inputs.read_replies(replies_file, drawn.walks) catch e { fail mistake_in(file, e) }
+  Evaluation.new(drawn, answers, record.hash(replies_file)) catch _ {
+    fail Failure {
+      exit_code: 1,
+      message: "{file}: a figure is too large, above the largest total that holdings may have",
+    }
+  }
+}
+
 // The folder appears whole or not at all, and only its owner can read it. One that's already there
 // is left alone, so that an earlier draw's evidence isn't lost or mixed with this one's.
-fn save(drawn: Pack, audit: Audit, folder: Path) {
+fn save(drawn: Pack, evaluated: Evaluation?, audit: Audit, folder: Path) {
   options = system.TreeOptions { max_total_bytes: Size.largest(), max_entries: Size.largest() }
   file_trees.save_tree_with(folder, options, tree => {
-    drawn.each_file(audit, (name, contents) => tree.add_file(name, fill: add => add(contents)))
+    if evaluated is some(results) {
+      results.each_file(audit, (name, contents) => tree.add_file(name, fill: add => add(contents)))
+    } else {
+      drawn.each_file(audit, (name, contents) => tree.add_file(name, fill: add => add(contents)))
+    }
   })
 }
 
 fn main() -> u8 {
-  // A run that reports success has laid out all of the pack's files.
-  claim if result == 0 { Pack.each_file returned _ }
+  // A run that reports success has laid out all of the pack's files or, given replies, all of the
+  // evaluation's and none of the pack's.
+  claim if result == 0 {
+    any cli.read<Options>(_, _, _, _, _) returned given {
+      if given.replies is none {
+        Pack.each_file returned _ and Evaluation.each_file never called
+      } else {
+        Evaluation.each_file returned _ and Pack.each_file never called
+      }
+    }
+  }
 
   options = cli.read<Options>("letterpack", reject_repeats: true) catch e { return cli.report(e) }
   drawn = draw(options) catch e { return io.report(e.exit_code, "letterpack: {e.message}") }
+  evaluated = options.replies.map(file => evaluate(drawn, file)) catch e {
+    return io.report(e.exit_code, "letterpack: {e.message}")
+  }
+
   audit = Audit {
     bank: options.bank,
     as_of: options.as_of,
@@ -115,13 +147,13 @@ fn main() -> u8 {
 
   // Ctrl-C cancels the save, which then removes the client data that it has written.
   (_, received) = sockets.until_signal([:int, :term, :hup], cleanup_time, () => {
-    save(drawn, audit, options.out.path())
+    save(drawn, evaluated, audit, options.out.path())
   }) catch e {
     return io.report(3, "letterpack: can't save the pack: {e}")
   }
 
   if received is some(signal) { Signals.exit_with_signal(signal) }
 
-  Console.print(drawn.summary())
+  Console.print(evaluated?.summary() else drawn.summary())
   0
 }

@@ -10,7 +10,7 @@ import ./worksheets
 
 pub type Pack {
   sources: Sources,
-  walks: List<Walk>,
+  pub readonly walks: List<Walk>,
   pub readonly totals: Totals,
   pub readonly mailing: Mailing,
 }
@@ -111,15 +111,23 @@ pub fn Pack.each_file<E>(self, audit: Audit, save: fn(Str, Str) fails E) fails E
   save("selection.csv", control_lists.selection(@mailing))
   save("worksheet.csv", worksheets.worksheet(@walks))
   save("reconciliation.csv", worksheets.reconciliation(@walks, @totals))
-  save("record.txt", record.text(audit, @sources, @walks, @totals, @mailing))
+  save("record.txt", @record_text(audit))
+}
+
+pub fn Pack.record_text(self, audit: Audit) -> Text {
+  record.text(audit, @sources, @walks, @totals, @mailing)
+}
+
+pub fn Pack.sampled_line(self) -> Text {
+  sampled = money.for_people(@totals.sampled.value)
+  whole = money.for_people(@totals.whole.value)
+  "Sampled {@totals.sampled.count} of {@totals.whole.count} holdings, CHF {sampled} of {whole}."
 }
 
 // What's printed after a run. It names no client.
 pub fn Pack.summary(self) -> Text {
-  sampled = money.for_people(@totals.sampled.value)
-  whole = money.for_people(@totals.whole.value)
   """
-    Sampled {@totals.sampled.count} of {@totals.whole.count} holdings, CHF {sampled} of {whole}.
+    {@sampled_line()}
     Letters: {@mailing.letters.size}. No-mail clients to follow up: {@mailing.follow_ups.size}.
     """
 }

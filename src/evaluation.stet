@@ -1,0 +1,70 @@
+// Everything that the replies to one draw produce, and the files that it's saved as.
+import ./figures { Figures }
+import ./findings { Finding }
+import ./letter { Audit }
+import ./money
+import ./outcome { Outcome }
+import ./pack { Pack }
+import ./replies { Replies }
+import ./result_sheets
+
+const method: Str = embed "evaluation_method.txt"
+
+pub type Evaluation {
+  drawn: read Pack,
+  replies_hash: Text,
+  found: List<Finding>,
+  by_category: Map<Text, Outcome>,
+  whole: Outcome,
+}
+
+// Every answer has to be a selected client's.
+pub fn Evaluation.new(drawn: Pack, answers: Replies, replies_hash: Str) -> Evaluation {
+  from drawn
+
+  var by_category = Map<Text, Outcome>()
+  for walks in drawn.walks.chunks_by(walk => walk.category[..]) {
+    by_category[walks[0].category] = Outcome.new(walks, answers)
+  }
+
+  whole = Outcome.new(drawn.walks, answers)
+  found = findings.of_walks(drawn.walks, answers)
+  Evaluation { drawn, replies_hash, found, by_category, whole }
+}
+
+// Passes on each file's name and contents, one at a time.
+pub fn Evaluation.each_file<E>(self, audit: Audit, save: fn(Str, Str) fails E) fails E {
+  save("results.csv", result_sheets.results(@drawn.mailing, @found))
+  save("evaluation.csv", result_sheets.evaluation(@by_category, @whole))
+  save("record.txt", @record_text(audit))
+}
+
+fn Evaluation.record_text(self, audit: Audit) -> Text {
+  """
+    {@drawn.record_text(audit)}
+    Evaluation of the replies
+
+    SHA-256 of the replies: {@replies_hash}
+
+    {@summary()}
+
+    {method}
+    """
+}
+
+// What's printed after a run. It names no client.
+pub fn Evaluation.summary(self) -> Text {
+  (agreed, different, open) = (@whole.agreed.count, @whole.different.count, @whole.open.count)
+  """
+    {@drawn.sampled_line()}
+    Agreed: {agreed}. Different: {different}. Open: {open}. Extra: {@whole.extra_count}.
+    Books too high: {in_words(@whole.too_high)}.
+    Books too low: {in_words(@whole.too_low)}.
+    """
+}
+
+fn in_words(sums: Figures) -> Text {
+  (found, projected) = (money.for_people(sums.found), money.for_people(sums.projected))
+  limit = sums.upper_limit.map(money.for_people) else "not yet known"
+  "found CHF {found}, projected {projected}, upper limit {limit}"
+}
