@@ -1,12 +1,13 @@
 #!/usr/bin/env python3
 """Runs the built program on a large book, and checks its pack as a second auditor would.
 
-The draw is repeated from the steps in record.txt, with none of the program's code. To try another
-size, pass the number of holdings.
+The draw is repeated, and replies to it are evaluated, from the steps in record.txt, with none of the
+program's code. To try another size, pass the number of holdings.
 """
 import csv
 import hashlib
 import html
+import math
 import os
 import random
 import re
@@ -15,7 +16,9 @@ import sys
 import time
 from collections import defaultdict
 from decimal import Decimal
+from fractions import Fraction
 from pathlib import Path
+from types import SimpleNamespace
 
 HOLDING_COUNT = int(sys.argv[1]) if len(sys.argv) > 1 else 200_000
 SEED = "Prüfung 2026"
@@ -36,8 +39,8 @@ def write_csv(name, header, rows):
         csv.writer(file).writerows([header.split(), *rows])
 
 
-def read_sheet(name):
-    with open(f"pack/{name}", newline="", encoding="utf-8-sig") as file:
+def read_sheet(name, folder="pack"):
+    with open(f"{folder}/{name}", newline="", encoding="utf-8-sig") as file:
         return list(csv.DictReader(file, delimiter=";"))
 
 
@@ -62,20 +65,23 @@ def make_inputs():
     return holdings, mail
 
 
-def run(out):
+def run(out, *options):
     started = time.monotonic()
     subprocess.run([os.environ["PROGRAM"], "--holdings", "holdings.csv", "--mailing", "mailing.csv",
                     "--plan", "plan.csv", "--seed", SEED, "--as-of", "2026-12-31", "--bank", "Bank",
-                    "--reply-to", "Auditors", "--out", out], check=True)
+                    "--reply-to", "Auditors", "--out", out, *options], check=True)
     print(f"{HOLDING_COUNT} holdings took {time.monotonic() - started:.1f} s")
+
+
+def stratum_of(value):
+    return "positive" if value > 0 else "negative" if value < 0 else "zero"
 
 
 def repeat_draw(holdings):
     """Yields each row that the worksheet should have."""
     strata = defaultdict(list)
     for client, id, category, value in sorted(holdings):
-        stratum = "positive" if value > 0 else "negative" if value < 0 else "zero"
-        strata[category, stratum].append((client, id, value))
+        strata[category, stratum_of(value)].append((client, id, value))
 
     for category in sorted(PLANS):
         for stratum in ["positive", "negative", "zero"]:
@@ -169,6 +175,90 @@ def check_references():
         assert row["reference"] == references[row["client_id"]], row
 
 
+def make_replies(holdings, selected, silent):
+    """Answers for every sampled holding but `silent`, and for some others of the same clients."""
+    rng = random.Random(2)
+    asked = {client for client, id, _, _ in holdings if id in selected}
+    confirmed = {id: value + rng.choice([0, 1, -1]) * int(rng.lognormvariate(8, 3))
+                 for client, id, _, value in holdings
+                 if id != silent and (id in selected or client in asked and rng.random() < 0.1)}
+    rows = [(client, id, francs(value), francs(confirmed[id]) if id in confirmed else "")
+            for client, id, _, value in holdings if client in asked]
+    write_csv("replies.csv", "client_id holding_id value_chf confirmed_chf", rows)
+    return confirmed
+
+
+def compare(holdings, selected, confirmed, partial):
+    """Yields what's known of each holding that's sampled or confirmed."""
+    for client, id, category, value in holdings:
+        if id not in selected and id not in confirmed:
+            continue
+        difference = value - confirmed.get(id, value)
+        status = ("open" if id not in confirmed else "extra" if id not in selected
+                  else "different" if difference else "agreed")
+        interval = PLANS[category][stratum_of(value)]
+        is_scaled = (status != "extra" and abs(value) < interval
+                     and (category, stratum_of(value)) in partial)
+        size = abs(difference)
+        if is_scaled:
+            size = math.ceil(Fraction(size * interval, abs(value))) if value else size * interval
+        yield SimpleNamespace(client=client, id=id, category=category, value=value, status=status,
+                              difference=difference, size=size, is_scaled=is_scaled)
+
+
+def evaluation_row(findings, partial):
+    row = {}
+    for status in ["agreed", "different", "open"]:
+        values = [finding.value for finding in findings if finding.status == status]
+        row |= {status: str(len(values)), f"{status}_chf": francs(sum(values))}
+
+    intervals = [PLANS[category][stratum] for category, stratum in partial if stratum != "zero"]
+    for name, sign in [("too_high", 1), ("too_low", -1)]:
+        own = [finding for finding in findings if finding.difference * sign > 0]
+        scaled = sorted((finding.size for finding in own if finding.is_scaled), reverse=True)
+        assert len(scaled) > 7
+        factors = "1.75 1.55 1.46 1.40 1.36 1.33".split() + ["1.30"] * len(scaled)
+        limit = (3 * max(intervals, default=0)
+                 + sum(finding.size for finding in own if not finding.is_scaled)
+                 + sum(math.ceil(size * Fraction(factor)) for size, factor in zip(scaled, factors)))
+        row |= {f"{name}_found_chf": francs(sum(abs(finding.difference) for finding in own)),
+                f"{name}_projected_chf": francs(sum(finding.size for finding in own)),
+                f"{name}_upper_limit_chf": francs(limit) if row["open"] == "0" else ""}
+    return row
+
+
+def check_evaluation(out, holdings, selected, silent=None):
+    confirmed = make_replies(holdings, selected, silent)
+    run(out, "--replies", "replies.csv")
+    partial = {(category, stratum_of(value))
+               for _, id, category, value in holdings if id not in selected}
+    findings = {finding.id: finding for finding in compare(holdings, selected, confirmed, partial)}
+
+    expected = read_sheet("selection.csv")
+    references = {row["client_id"]: row["reference"] for row in expected}
+    extras = sorted((one.client, one.id) for one in findings.values() if one.status == "extra")
+    expected += [{"reference": references[client], "client_id": client, "holding_id": id,
+                  "category": findings[id].category, "description": "Account",
+                  "value_chf": francs(findings[id].value), "confirmed_chf": ""}
+                 for client, id in extras]
+    for row in expected:
+        finding = findings[row["holding_id"]]
+        row |= {"status": finding.status, "difference_chf": "", "projected_chf": ""}
+        if finding.status != "open":
+            projected = -finding.size if finding.difference < 0 else finding.size
+            row |= {"confirmed_chf": francs(confirmed[finding.id]),
+                    "difference_chf": francs(finding.difference), "projected_chf": francs(projected)}
+    assert extras and read_sheet("results.csv", out) == expected
+
+    expected = [{"category": category, "scope": "category"}
+                | evaluation_row([one for one in findings.values() if one.category == category],
+                                 [group for group in partial if group[0] == category])
+                for category in sorted(PLANS)]
+    expected.append({"category": "", "scope": "total"} | evaluation_row(findings.values(), partial))
+    assert read_sheet("evaluation.csv", out) == expected
+    assert all(path.stat().st_mode & 0o077 == 0 for path in [Path(out), *Path(out).iterdir()])
+
+
 def main():
     holdings, mail = make_inputs()
     run("pack")
@@ -176,6 +266,8 @@ def main():
     check_sample(holdings, selected)
     check_letters(holdings, mail, selected)
     check_references()
+    check_evaluation("complete", holdings, selected)
+    check_evaluation("one_open", holdings, selected, silent=min(selected))
 
     # Only its owner can read the pack, and a second run gives the same bytes.
     assert all(path.stat().st_mode & 0o077 == 0 for path in [Path("pack"), *Path("pack").rglob("*")])
