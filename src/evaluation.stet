@@ -21,6 +21,11 @@ pub type Evaluation {
 // Every answer has to be a selected client's.
 pub fn Evaluation.new(drawn: Pack, answers: Replies, replies_hash: Str) -> Evaluation {
   from drawn
+  claim if succeeds {
+    result.found.map(findings.ideal) == findings.due(drawn.walks, answers)
+  }
+
+  claim if succeeds { outcome.is_outcome_of(result.whole, drawn.walks, answers) }
 
   var by_category = Map<Text, Outcome>()
   for walks in drawn.walks.chunks_by(walk => walk.category[..]) {

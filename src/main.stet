@@ -62,6 +62,16 @@ claim before Pack.new(holdings, clients, sources) {
 claim before Pack.each_file(drawn, _, _) { last Pack.new returned made and identical(made, drawn) }
 claim never uses letter.page except [Pack.each_file]
 
+// An evaluation is of that pack and of the replies as they were read, and it's the one laid out.
+claim before Evaluation.new(drawn, answers, _) {
+  (last Pack.new returned made and identical(made, drawn))
+    and (last inputs.read_replies returned replied and identical(replied, answers))
+}
+
+claim before Evaluation.each_file(evaluated, _, _) {
+  last Evaluation.new returned made and identical(made, evaluated)
+}
+
 fn read_input(path: Path) -> List<u8> {
   io.read(path) catch e {
     fail Failure { exit_code: 2, message: "{system.unquoted_line(e.unquoted())}" }
@@ -122,9 +132,9 @@ fn save(drawn: Pack, evaluated: Evaluation?, audit: Audit, folder: Path) {
 
 fn main() -> u8 {
   // A run that reports success has laid out all of the pack's files or, given replies, all of the
-  // evaluation's and none of the pack's.
+  // evaluation's and none of the pack's. --help exits with 0 too, and is a failure of cli.read.
   claim if result == 0 {
-    any cli.read<Options>(_, _, _, _, _) returned given {
+    cli.read<Options> failed _ or any cli.read<Options>(_, _, _, _, _) returned given {
       if given.replies is none {
         Pack.each_file returned _ and Evaluation.each_file never called
       } else {
