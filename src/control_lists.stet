@@ -23,8 +23,19 @@ spec fn is_filed_under(row: [Text], statements: [Statement], reference: fn(Int) 
   }
 }
 
+pub spec fn is_own_reference(reference: Str, client_id: Str, post: Mailing) -> Bool {
+  (any position, letter in post.letters {
+    reference == letter_reference(position) and client_id == letter.client_id
+  })
+    or any position, follow_up in post.follow_ups {
+      reference == follow_up_reference(position) and client_id == follow_up.client_id
+    }
+}
+
 // Each selected client's reference by their id, in the order of selection.csv.
 pub fn references(post: Mailing) -> Map<Text, Text> {
+  claim every client_id, reference in result { is_own_reference(reference, client_id, post) }
+
   var by_client = Map<Text, Text>()
   for position, letter in post.letters { by_client[letter.client_id] = letter_reference(position) }
   for position, follow_up in post.follow_ups {

@@ -10,6 +10,10 @@ import ./sheet
 // Has the rows of selection.csv, and then the extras. Every finding has to be a selected client's,
 // and they have to be in the order of the draw.
 pub fn results(post: Mailing, found: [Finding]) -> Text {
+  claim before sheet.Writer.add_row(_, row) {
+    row.size >= 2 and control_lists.is_own_reference(row[0], row[1], post)
+  }
+
   var out = sheet.Writer.new(words: control_lists.selection_words, figures: [
     "value_chf", "confirmed_chf", "status", "difference_chf", "projected_chf",
   ])
