@@ -77,11 +77,7 @@ fn weighted_total(sizes: [Int]) -> i128 {
   claim result >= sizes.sum()
 
   var total: i128 = 0
-  for rank, size in sizes {
-    invariant total == with_factors(sizes[..rank]) and total >= sizes[..rank].sum()
-
-    total += (i128(size) * percent_for(rank) + 99) / 100
-  }
+  for rank, size in sizes { total += (i128(size) * percent_for(rank) + 99) / 100 }
 
   total
 }

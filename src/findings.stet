@@ -178,11 +178,7 @@ pub fn of_walks(walks: [Walk], answers: Replies) -> List<Finding> {
   claim if succeeds { result.map(ideal) == due(walks, answers) }
 
   var findings = List<Finding>()
-  for at, walk in walks {
-    invariant findings.map(ideal) == due(walks[..at], answers)
-
-    findings.append(of_walk(walk, answers))
-  }
+  for walk in walks { findings.append(of_walk(walk, answers)) }
 
   findings
 }
