@@ -1,7 +1,9 @@
 # Notes
 
 ## Open questions about the spec
-None.
+- Should an evaluation check that it repeats the draw that was mailed? It isn't given the pack, so
+  with a wrong seed or plan it evaluates another sample, unless a row is of a client whom that one
+  didn't select. For now, README.md tells auditors to compare the two records.
 
 ## Rules that must always hold
 1. Every holding at least as large as its category's interval is selected. A large overdraft counts

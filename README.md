@@ -2,7 +2,8 @@
 
 `letterpack` draws a repeatable, value-weighted sample from a list of holdings, and writes
 confirmation letters, control lists and a record of the selection. In each category it steps through
-the running total at a fixed interval, from a start that the seed decides.
+the running total at a fixed interval, from a start that the seed decides. Once the replies are in, it
+evaluates them.
 
 ## Running it
 Build it with `stet build`, and try it on the files in example/:
@@ -65,6 +66,50 @@ when it saves a CSV. Excel opens only the first 1,048,576 rows.
 
 Two million holdings take about 13 seconds and 2 GB of memory.
 
+## Evaluating the replies
+Fill in `confirmed_chf` in a copy of selection.csv, for letters and follow-ups alike. Then give it as
+`--replies`, with the draw's own options and a new `--out`:
+
+    tmp/main --holdings example/holdings.csv --mailing example/mailing.csv --plan example/plan.csv \
+      --seed 2026-year-end --as-of 2026-12-31 --bank "Example Private Bank" \
+      --reply-to "Example Audit AG" --reply-to "8010 Zürich" \
+      --replies example/replies.csv --out tmp/results
+
+That repeats the draw, writes the files that are kept in example/results, and prints:
+
+    Sampled 7 of 14 holdings, CHF 2'489'682.50 of 3'574'535.10.
+    Agreed: 2. Different: 5. Open: 0. Extra: 1.
+    Books too high: found CHF 18'866.50, projected 36'489.10, upper limit 3'058'980.93.
+    Books too low: found CHF 163.00, projected 188.00, upper limit 3'000'225.50.
+
+The replies are read like the other files, in any order, and need only `client_id`, `holding_id`,
+`value_chf` and `confirmed_chf`. An id may keep the `'` that the sheets put before it. You can add a
+row for any holding of a selected client. The run exits with 1 for a holding that's unknown, repeated
+or of an unselected client, for a `value_chf` that isn't the holding's, for a bad amount, and for a
+figure above CHF 92'233'720'368'547'758.07.
+
+The command doesn't read the pack, so a wrong seed or plan is noticed only if a row doesn't fit the
+new draw. Check that the evaluation's record.txt begins with the pack's.
+
+A sampled holding is `open` until it has a confirmed amount, and then `agreed` or `different`. An
+unsampled one with a confirmed amount is `extra`. A difference is the value minus the confirmed
+amount, so above zero the books are too high, for overdrafts too. Each direction has its own figures:
+- **Found** is the sum of the differences.
+- **Projected** is their sum once those that stand for unsampled holdings are scaled to the interval.
+- **The upper limit** adds an allowance for sampling, at 95% confidence. It's `not yet known` while a
+  holding that it covers is open. The whole's limit isn't the sum of the categories'.
+
+**The limit doesn't cover holdings that are missing from the list,** since they can't be sampled. Nor
+does it allow for zero values that weren't sampled, unless a sampled one differs.
+
+| In the new folder | Contents |
+|-|-|
+| results.csv | The rows of selection.csv and then the extras, with each one's confirmed amount, status, difference and projection |
+| evaluation.csv | The number and value agreed, different and open, and the six figures, by category and in total |
+| record.txt | The draw's record, the replies' SHA-256, the printed results and the steps for recomputing them |
+
+Two million holdings take about 6 seconds, or 15 seconds and 2.4 GB if every one has a reply.
+
 ## How it's checked
 **Proved** of the pack that the command lays out, for the seed that was given and the holdings, plan
 and instructions as they were read:
@@ -79,11 +124,21 @@ and instructions as they were read:
   letter. Nobody else is down for either.
 - The statement behind a letter or a follow-up has each of its client's holdings once and no one
   else's, and that client's name and address.
-- In a run that exits with 0, each letter that's due is laid out, from its own statement. No other
-  letter is.
+- In a draw without `--replies` that exits with 0, each letter that's due is laid out, from its own
+  statement. No other letter is.
 - Letters and follow-ups are each in order of client id, and no two of them share a reference.
 - Wherever the checklist, the follow-up list or selection.csv has a row, its reference is that of
   the client whose id is beside it. That client's letter is laid out under the same one.
+
+**Proved** of an evaluation, for that same draw and the replies as they were read:
+- Each holding's status, difference and projection, and the whole's numbers, values and six figures,
+  are exactly what the record's steps give. Each direction's figures come from its own differences.
+- The agreed, different and open holdings add up to the sample, in number and in value.
+- The number agreed is that of the sampled holdings whose own value was confirmed. If a sampled
+  holding has no answer, the whole has no upper limit.
+- In each direction, found ≤ projected ≤ upper limit, for each category and for the whole.
+- Wherever results.csv has a row, its reference is that of the client whose id is beside it.
+- A run with `--replies` that exits with 0 has laid out the evaluation, and no letters.
 
 The proofs begin once the files have been read, and end where the results are turned into text. They
 say nothing about a run that stops early.
@@ -101,13 +156,19 @@ say nothing about a run that stops early.
   reference and no other.
 - That the worksheet repeats the draw, and how many points each holding hit. Every cell is compared
   with a separate implementation of the record's steps, on 200,000 holdings.
+- Reading the replies, matching their ids and refusing their mistakes, and that a figure is refused
+  only if it's too large.
+- That each category's row is worked out from just that category's holdings. The calculation is the
+  whole's, which is proved.
+- Which rows results.csv has, and what the evaluation's files and printed lines say. Every cell of
+  both sheets is compared with a separate implementation, on 200,000 holdings.
 - That a second run gives the same files, and that the order of the holdings' rows doesn't change the
   sample.
 - That a pack appears whole or not at all, through kills, power cuts, a failing disk and a second run
   at the same time, that it never replaces another, and that only its owner can read it. A run
-  that's asked to stop leaves no unfinished files.
+  that's asked to stop leaves no unfinished files. An evaluation is saved by the same code.
 
-**Checked at run time:** arithmetic never overflows silently. The program can read only its three
+**Checked at run time:** arithmetic never overflows silently. The program can read only its
 inputs, and write only its output folder.
 
 **Not checked:** how a letter looks in print, whether your browser repeats the table's heading on

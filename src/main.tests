@@ -205,23 +205,24 @@ test "the record has the seed, the plan, the starts and the totals" with scenari
 const example = embed "../example/"
 
 // This holds the wording, the style and the column headings still. After changing one on purpose,
-// write example/pack again with the command in README.md, and read the diff.
-test "the example gives the pack that's kept with it" with scenarios {
+// write example/pack and example/results again as README.md shows, and read the diff.
+test "the example gives the pack and the results that are kept with it" with scenarios {
   with_tool(() => {
     for (name, contents) in example {
-      if not name.starts_with("pack/") { write_file(name.trim_suffix(".csv"), contents) }
+      if not name.contains("/") { write_file(name.trim_suffix(".csv"), contents) }
     }
 
     arguments = "--holdings holdings --mailing mailing --plan plan --seed 2026-year-end "
       + `--as-of 2026-12-31 --bank "Example Private Bank" `
-      + `--reply-to "Example Audit AG" --reply-to "8010 Zürich" --out pack`
-    expect run_command(arguments) == CommandResult {
+      + `--reply-to "Example Audit AG" --reply-to "8010 Zürich"`
+    expect run_command("{arguments} --out pack") == CommandResult {
       stdout: "Sampled 7 of 14 holdings, CHF 2'489'682.50 of 3'574'535.10.\n"
         + "Letters: 4. No-mail clients to follow up: 1.\n",
     }
 
+    expect run_command("{arguments} --replies replies --out results").exit_code == 0
     for (name, contents) in example {
-      if name.starts_with("pack/") { expect saved(name) == contents.utf8() }
+      if name.contains("/") { expect saved(name) == contents.utf8() }
     }
   })
 }
