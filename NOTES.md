@@ -1,9 +1,9 @@
 # Notes
 
 ## Open questions about the spec
-- Should an evaluation check that it repeats the draw that was mailed? It isn't given the pack, so
-  with a wrong seed or plan it evaluates another sample, unless a row is of a client whom that one
-  didn't select. For now, README.md tells auditors to compare the two records.
+- Is it right that a no-mail client with an open holding gets no reminder? The ticket asks for one
+  for "each client who still has an open holding", but rule 4 says that such a client gets no letter.
+  So they aren't reminded or counted in `Reminders:`, and results.csv shows their holding as open.
 
 ## Rules that must always hold
 1. Every holding at least as large as its category's interval is selected. A large overdraft counts
@@ -11,7 +11,7 @@
 2. The sampled and unsampled amounts add up exactly to the whole.
 3. A letter contains only its own client's holdings.
 4. Every selected client gets exactly one letter or, if marked for no mail, one line on the follow-up
-   list and no letter. Nobody is asked in their place.
+   list and no letter, not even a reminder. Nobody is asked in their place.
 5. The same holdings, plan and seed always give the same sample, and the worksheet is enough to
    repeat it.
 6. A pack or an evaluation is written whole or not at all, and never over an earlier one.
@@ -22,6 +22,10 @@
    sampled amount. Without an answer, it's never agreed and no upper limit covers it.
 10. In each direction, found ≤ projected ≤ upper limit. A difference in the other direction never
     offsets them.
+11. Nobody who has answered for all of their sampled holdings is reminded, and nobody gets two
+    reminders from one run.
+12. A reminder doesn't show which holdings are open or were sampled, or any confirmed amount. It's a
+    letter, so rules 3, 7 and 8 hold of it too.
 
 ## Other rules
 - A letter lists all that its client holds, in every category. It doesn't say which were sampled.
@@ -69,3 +73,10 @@
   isn't yet known isn't worked out, so it can't be too large.
 - evaluation.csv is in order of category. Its total is the last row, and has no category.
 - An evaluation's record.txt begins with the draw's, unchanged, and names no client either.
+- An evaluation isn't checked against the pack. Auditors compare the two records.
+- `--remind` writes one reminder for each client who takes mail and has an open holding. An answer
+  for an extra doesn't settle that, and an unsampled holding with no answer isn't open.
+- A reminder is the client's first letter, under the same reference, with one more line. That's in
+  bold between the address and the subject, in the client's language.
+- Reminders are part of their evaluation's folder, so they're saved with it or not at all. Their
+  number is printed, and isn't in record.txt.
