@@ -11,9 +11,24 @@ pub data Audit { bank: Text, as_of: time.Date, reply_to: List<Text> }
 
 const style: Html = embed "letter_style.html"
 
+// The first request.
+pub fn page(statement: Statement, reference: Str, audit: Audit) -> Html {
+  proved require statement.client.mail is :send
+
+  lay_out(statement, reference, audit, above_subject: "")
+}
+
+// The first request with one more line. It isn't given the replies, so it can't show them.
+pub fn reminder(statement: Statement, reference: Str, audit: Audit) -> Html {
+  proved require statement.client.mail is :send
+
+  words = wording.in_language(statement.client.language)
+  lay_out(statement, reference, audit, above_subject: "<p><b>{words.reminder}</b></p>\n")
+}
+
 // This is given one client's statement and nothing about any other, so it has nothing to leak. It
 // leaves out the client's id, the auditors' note and which holdings were sampled.
-pub fn page(statement: Statement, reference: Str, audit: Audit) -> Html {
+fn lay_out(statement: Statement, reference: Str, audit: Audit, above_subject: Html) -> Html {
   proved require statement.client.mail is :send
 
   client = statement.client
@@ -28,7 +43,7 @@ pub fn page(statement: Statement, reference: Str, audit: Audit) -> Html {
     {style}
     <header>{audit.bank}</header>
     <address class="recipient">{address_lines([client.name] + client.address)}</address>
-    <h1>{subject}</h1>
+    {above_subject}<h1>{subject}</h1>
     <p>{reference_line}</p>
     <p>{words.greeting}</p>
     <p>{words.request}</p>

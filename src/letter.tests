@@ -103,3 +103,20 @@ test "markup in the data is only text" {
   expect text.contains("&lt;script&gt;") and not text.contains("<script>")
   expect text.contains("Bank &amp; Cie")
 }
+
+test "a reminder is the first request with one bold line between the address and the subject" {
+  (language, sentence) = each(
+    (Language.de, "Erinnerung. Ihre Antwort steht noch aus."),
+    (Language.fr, "Rappel. Nous attendons encore votre réponse."),
+    (Language.it, "Promemoria. Attendiamo ancora la Sua risposta."),
+    (Language.en, "Reminder. We are still waiting for your reply."),
+  )
+  var clients = clients_of([])
+  clients["ann"].language = language
+  post = Mailing.new([line("ann", "A1", 900.5, 1), line("ann", "A2", -20, 0)], clients)
+  first = page(post.letters[0], "L0003", june_audit()).into_text()
+  (to_address, some(from_subject)) =
+    first.cut_text("</address>\n<h1>") else panic("the subject follows the address")
+  expect reminder(post.letters[0], "L0003", june_audit()).text()
+    == "{to_address}</address>\n<p><b>{sentence}</b></p>\n<h1>{from_subject}"
+}

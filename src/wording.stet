@@ -2,7 +2,8 @@
 import ./mailing { Language }
 
 pub data Wording {
-  subject: Str,  // The date follows it.
+  reminder: Str,  // Only a reminder has this line.
+  subject: Str,   // The date follows it.
   reference: Str,
   greeting: Str,
   request: Str,
@@ -31,6 +32,7 @@ pub fn in_language(language: Language) -> Wording {
 }
 
 const german = Wording {
+  reminder: "Erinnerung. Ihre Antwort steht noch aus.",
   subject: "Bestätigung Ihrer Bestände per",
   reference: "Referenz",
   greeting: "Sehr geehrte Kundin, sehr geehrter Kunde",
@@ -58,6 +60,7 @@ const german = Wording {
 }
 
 const french = Wording {
+  reminder: "Rappel. Nous attendons encore votre réponse.",
   subject: "Confirmation de vos positions au",
   reference: "Référence",
   greeting: "Madame, Monsieur,",
@@ -82,6 +85,7 @@ const french = Wording {
 }
 
 const italian = Wording {
+  reminder: "Promemoria. Attendiamo ancora la Sua risposta.",
   subject: "Conferma delle Sue posizioni al",
   reference: "Riferimento",
   greeting: "Gentile cliente,",
@@ -108,6 +112,7 @@ const italian = Wording {
 }
 
 const english = Wording {
+  reminder: "Reminder. We are still waiting for your reply.",
   subject: "Confirmation of your holdings as at",
   reference: "Reference",
   greeting: "Dear Client,",
