@@ -5,6 +5,7 @@ import ./letter { Audit }
 import ./money
 import ./outcome { Outcome }
 import ./pack { Pack }
+import ./reminders { Reminders }
 import ./replies { Replies }
 import ./result_sheets
 
@@ -16,10 +17,16 @@ pub type Evaluation {
   found: List<Finding>,
   by_category: Map<Text, Outcome>,
   whole: Outcome,
+  reminders: Reminders?,  // This is none unless they were asked for.
 }
 
 // Every answer has to be a selected client's.
-pub fn Evaluation.new(drawn: Pack, answers: Replies, replies_hash: Str) -> Evaluation {
+pub fn Evaluation.new(
+  drawn: Pack,
+  answers: Replies,
+  replies_hash: Str,
+  remind: Bool,
+) -> Evaluation {
   from drawn
   claim if succeeds {
     result.found.map(findings.ideal) == findings.due(drawn.walks, answers)
@@ -34,7 +41,8 @@ pub fn Evaluation.new(drawn: Pack, answers: Replies, replies_hash: Str) -> Evalu
 
   whole = Outcome.new(drawn.walks, answers)
   found = findings.of_walks(drawn.walks, answers)
-  Evaluation { drawn, replies_hash, found, by_category, whole }
+  reminders = if remind { some(Reminders.new(drawn.mailing, found)) } else { none }
+  Evaluation { drawn, replies_hash, found, by_category, whole, reminders }
 }
 
 // Passes on each file's name and contents, one at a time.
@@ -42,6 +50,7 @@ pub fn Evaluation.each_file<E>(self, audit: Audit, save: fn(Str, Str) fails E) f
   save("results.csv", result_sheets.results(@drawn.mailing, @found))
   save("evaluation.csv", result_sheets.evaluation(@by_category, @whole))
   save("record.txt", @record_text(audit))
+  if @reminders is some(due) { due.each_file(audit, save) }
 }
 
 fn Evaluation.record_text(self, audit: Audit) -> Text {
@@ -51,7 +60,7 @@ fn Evaluation.record_text(self, audit: Audit) -> Text {
 
     SHA-256 of the replies: {@replies_hash}
 
-    {@summary()}
+    {@results_text()}
 
     {method}
     """
@@ -59,6 +68,12 @@ fn Evaluation.record_text(self, audit: Audit) -> Text {
 
 // What's printed after a run. It names no client.
 pub fn Evaluation.summary(self) -> Text {
+  due = @reminders else return @results_text()
+  "{@results_text()}\n{due.summary()}"
+}
+
+// The record has these lines too, so they don't depend on the reminders.
+fn Evaluation.results_text(self) -> Text {
   (agreed, different, open) = (@whole.agreed.count, @whole.different.count, @whole.open.count)
   """
     {@drawn.sampled_line()}

@@ -1,6 +1,6 @@
 // letterpack reads the auditors' files, draws the sample and saves the pack, or with --replies
-// their evaluation. It exits with 1 for a mistake in a file, 2 for a wrong option or a file that
-// can't be read, and 3 if it can't save.
+// their evaluation and any reminders. It exits with 1 for a mistake in a file, 2 for a wrong option
+// or a file that can't be read, and 3 if it can't save.
 import cli
 import file_trees
 import io
@@ -24,8 +24,9 @@ data Options {
   bank: Words,         // the bank's name, which heads each letter
   reply_to: Address,   // a line of the auditors' address; give this once for each line
   replies: cli.File?,  // selection.csv with confirmed_chf filled in; evaluates the draw
+  remind: Bool,        // with --replies, also writes a reminder to each client who owes an answer
   out: cli.File,       // the folder to create
-}
+} where not remind or replies is not none, "--remind needs --replies"
 
 Options is cli.Cli {
   holdings as "--holdings FILE",
@@ -63,7 +64,7 @@ claim before Pack.each_file(drawn, _, _) { last Pack.new returned made and ident
 claim never uses letter.page except [Pack.each_file]
 
 // An evaluation is of that pack and of the replies as they were read, and it's the one laid out.
-claim before Evaluation.new(drawn, answers, _) {
+claim before Evaluation.new(drawn, answers, _, _) {
   (last Pack.new returned made and identical(made, drawn))
     and (last inputs.read_replies returned replied and identical(replied, answers))
 }
@@ -106,10 +107,10 @@ fn draw(options: Options) -> Pack {
   Pack.new(holdings, clients, sources)
 }
 
-fn evaluate(drawn: Pack, file: cli.File) -> Evaluation {
+fn evaluate(drawn: Pack, file: cli.File, remind: Bool) -> Evaluation {
   replies_file = read_input(file.path())
   answers = inputs.read_replies(replies_file, drawn.walks) catch e { fail mistake_in(file, e) }
-  Evaluation.new(drawn, answers, record.hash(replies_file)) catch _ {
+  Evaluation.new(drawn, answers, record.hash(replies_file), remind) catch _ {
     fail Failure {
       exit_code: 1,
       message: "{file}: a figure is too large, above the largest total that holdings may have",
@@ -144,8 +145,14 @@ fn main() -> u8 {
   }
 
   options = cli.read<Options>("letterpack", reject_repeats: true) catch e { return cli.report(e) }
+
+  // reject_repeats covers only the options that take a value.
+  if Env.args().count(argument => argument == "--remind") > 1 {
+    return io.report(2, "letterpack: --remind was given twice (see --help)")
+  }
+
   drawn = draw(options) catch e { return io.report(e.exit_code, "letterpack: {e.message}") }
-  evaluated = options.replies.map(file => evaluate(drawn, file)) catch e {
+  evaluated = options.replies.map(file => evaluate(drawn, file, options.remind)) catch e {
     return io.report(e.exit_code, "letterpack: {e.message}")
   }
 
