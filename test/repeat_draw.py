@@ -176,12 +176,12 @@ def check_references():
 
 
 def make_replies(holdings, selected, silent):
-    """Answers for every sampled holding but `silent`, and for some others of the same clients."""
+    """Answers for every sampled holding that isn't in `silent`, and for some of its client's others."""
     rng = random.Random(2)
     asked = {client for client, id, _, _ in holdings if id in selected}
     confirmed = {id: value + rng.choice([0, 1, -1]) * int(rng.lognormvariate(8, 3))
                  for client, id, _, value in holdings
-                 if id != silent and (id in selected or client in asked and rng.random() < 0.1)}
+                 if id not in silent and (id in selected or client in asked and rng.random() < 0.1)}
     rows = [(client, id, francs(value), francs(confirmed[id]) if id in confirmed else "")
             for client, id, _, value in holdings if client in asked]
     write_csv("replies.csv", "client_id holding_id value_chf confirmed_chf", rows)
@@ -227,7 +227,7 @@ def evaluation_row(findings, partial):
     return row
 
 
-def check_evaluation(out, holdings, selected, silent=None):
+def check_evaluation(out, holdings, selected, silent=()):
     confirmed = make_replies(holdings, selected, silent)
     run(out, "--replies", "replies.csv")
     partial = {(category, stratum_of(value))
@@ -259,6 +259,25 @@ def check_evaluation(out, holdings, selected, silent=None):
     assert all(path.stat().st_mode & 0o077 == 0 for path in [Path(out), *Path(out).iterdir()])
 
 
+def check_reminders(holdings, mail, selected):
+    silent = set(sorted(selected)[::3])
+    check_evaluation("many_open", holdings, selected, silent)
+    run("reminded", "--replies", "replies.csv", "--remind")
+    subprocess.run(["diff", "-rq", "--exclude=reminders", "many_open", "reminded"], check=True)
+
+    owing = {client for client, id, _, _ in holdings if id in silent}
+    assert any(mail[client] == "no_mail" for client in owing)
+    names = [f"{row['reference']}.html" for row in read_sheet("checklist.csv")
+             if row["client_id"] in owing]
+    assert 0 < len(names) < len(os.listdir("pack/letters"))
+    assert sorted(os.listdir("reminded/reminders")) == sorted(names)
+    for name in names:
+        first, reminder = Path("pack/letters", name), Path("reminded/reminders", name)
+        assert reminder.read_bytes() == first.read_bytes().replace(
+            b"<h1>", b"<p><b>Erinnerung. Ihre Antwort steht noch aus.</b></p>\n<h1>")
+        assert (reminder.stat().st_mode | reminder.parent.stat().st_mode) & 0o077 == 0
+
+
 def main():
     holdings, mail = make_inputs()
     run("pack")
@@ -267,7 +286,8 @@ def main():
     check_letters(holdings, mail, selected)
     check_references()
     check_evaluation("complete", holdings, selected)
-    check_evaluation("one_open", holdings, selected, silent=min(selected))
+    check_evaluation("one_open", holdings, selected, silent={min(selected)})
+    check_reminders(holdings, mail, selected)
 
     # Only its owner can read the pack, and a second run gives the same bytes.
     assert all(path.stat().st_mode & 0o077 == 0 for path in [Path("pack"), *Path("pack").rglob("*")])
