@@ -34,6 +34,15 @@ pub fn Evaluation.new(
 
   claim if succeeds { outcome.is_outcome_of(result.whole, drawn.walks, answers) }
 
+  // Of the clients who were sent a letter, just those who owe an answer are reminded.
+  claim if succeeds { (result.reminders is not none) == remind }
+  claim if succeeds and result.reminders is some(due) {
+    identical(due.post, drawn.mailing) and every position, statement in drawn.mailing.letters {
+      due.positions.has(position)
+        == findings.owes_an_answer(statement.client_id, drawn.walks, answers)
+    }
+  }
+
   var by_category = Map<Text, Outcome>()
   for walks in drawn.walks.chunks_by(walk => walk.category[..]) {
     by_category[walks[0].category] = Outcome.new(walks, answers)
@@ -41,12 +50,26 @@ pub fn Evaluation.new(
 
   whole = Outcome.new(drawn.walks, answers)
   found = findings.of_walks(drawn.walks, answers)
+  prove every statement in drawn.mailing.letters {
+    findings.owes_an_answer(statement.client_id, drawn.walks, answers) == any finding in found {
+      finding.status is :open and finding.holding.client_id == statement.client_id
+    }
+  } by {
+    findings.open_means_owed(statement.client_id, found, drawn.walks, answers)
+  }
+
   reminders = if remind { some(Reminders.new(drawn.mailing, found)) } else { none }
   Evaluation { drawn, replies_hash, found, by_category, whole, reminders }
 }
 
 // Passes on each file's name and contents, one at a time.
 pub fn Evaluation.each_file<E>(self, audit: Audit, save: fn(Str, Str) fails E) fails E {
+  claim before Reminders.each_file(due, _, _) {
+    @reminders is some(own) and identical(own, due) and Reminders.each_file never called
+  }
+
+  claim if succeeds and @reminders is not none { Reminders.each_file returned _ }
+
   save("results.csv", result_sheets.results(@drawn.mailing, @found))
   save("evaluation.csv", result_sheets.evaluation(@by_category, @whole))
   save("record.txt", @record_text(audit))

@@ -49,6 +49,15 @@ pub spec fn answer_to(line: Line, answers: Replies) -> Chf? {
   amounts.get(line.holding.id)
 }
 
+// Whether a client has a sampled holding that they haven't answered for.
+pub spec fn owes_an_answer(client_id: Str, walks: [Walk], answers: Replies) -> Bool {
+  any walk in walks {
+    any line in walk.lines {
+      line.holding.client_id == client_id and line.hits > 0 and answer_to(line, answers) is none
+    }
+  }
+}
+
 pub spec fn has_unsampled(walk: Walk) -> Bool {
   any line in walk.lines { line.hits <= 0 }
 }

@@ -26,6 +26,22 @@ pub fn reminder(statement: Statement, reference: Str, audit: Audit) -> Html {
   lay_out(statement, reference, audit, above_subject: "<p><b>{words.reminder}</b></p>\n")
 }
 
+// A reminder is the same whichever of its client's holdings were sampled.
+pub proof fn reminder_hides_the_sample(
+  one: Statement,
+  other: Statement,
+  reference: Str,
+  audit: Audit,
+) {
+  require one.client.mail is :send, one.client == other.client
+  require one.lines.map(line => line.holding) == other.lines.map(line => line.holding)
+  claim reminder(one, reference, audit).text() == reminder(other, reference, audit).text()
+
+  prove one.lines.map(line => holding_row(line.holding))
+    == other.lines.map(line => holding_row(line.holding))
+  prove one.lines.sum(line => line.holding.value) == other.lines.sum(line => line.holding.value)
+}
+
 // This is given one client's statement and nothing about any other, so it has nothing to leak. It
 // leaves out the client's id, the auditors' note and which holdings were sampled.
 fn lay_out(statement: Statement, reference: Str, audit: Audit, above_subject: Html) -> Html {

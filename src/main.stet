@@ -12,6 +12,7 @@ import ./inputs
 import ./letter { Audit }
 import ./pack { Pack }
 import ./record
+import ./reminders { Reminders }
 import ./sheet
 
 // Draws a repeatable, value-weighted sample of holdings, and writes it to a new folder.
@@ -72,6 +73,16 @@ claim before Evaluation.new(drawn, answers, _, _) {
 claim before Evaluation.each_file(evaluated, _, _) {
   last Evaluation.new returned made and identical(made, evaluated)
 }
+
+// Reminders are laid out only as part of that evaluation, which has them just if they're asked for.
+claim before Evaluation.new(_, _, _, remind) {
+  any cli.read<Options>(_, _, _, _, _) returned options { options.remind == remind }
+}
+
+claim before Evaluation.each_file(_, _, _) { Evaluation.each_file never called }
+claim never uses Reminders.each_file except [Evaluation.each_file]
+claim never uses letter.reminder except [Reminders.each_file]
+claim never uses letter.lay_out except [letter.page, letter.reminder]
 
 fn read_input(path: Path) -> List<u8> {
   io.read(path) catch e {

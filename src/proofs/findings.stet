@@ -43,3 +43,39 @@ pub proof fn covers_the_sample(walks: [Walk], answers: Replies) {
     prove found == due(walks[..walks.size - 1], answers) + due_among(last.lines, last, answers)
   }
 }
+
+spec fn has_open(client_id: Str, found: [Ideal]) -> Bool {
+  any one in found { one.status is :open and one.holding.client_id == client_id }
+}
+
+proof fn open_among_the_lines(client_id: Str, lines: [Line], walk: Walk, answers: Replies) {
+  decreases lines.size
+  claim has_open(client_id, due_among(lines, walk, answers)) == any line in lines {
+    line.holding.client_id == client_id and line.hits > 0 and answer_to(line, answers) is none
+  }
+
+  if lines.size > 0 {
+    open_among_the_lines(client_id, lines[..lines.size - 1], walk, answers)
+  }
+}
+
+proof fn open_in_the_sample(client_id: Str, walks: [Walk], answers: Replies) {
+  decreases walks.size
+  claim has_open(client_id, due(walks, answers)) == owes_an_answer(client_id, walks, answers)
+
+  if walks.last() is some(last) {
+    earlier = walks[..walks.size - 1]
+    open_in_the_sample(client_id, earlier, answers)
+    open_among_the_lines(client_id, last.lines, last, answers)
+    prove due(walks, answers) == due(earlier, answers) + due_among(last.lines, last, answers)
+  }
+}
+
+pub proof fn open_means_owed(client_id: Str, found: [Finding], walks: [Walk], answers: Replies) {
+  require found.map(ideal) == due(walks, answers)
+  claim owes_an_answer(client_id, walks, answers) == any finding in found {
+    finding.status is :open and finding.holding.client_id == client_id
+  }
+
+  open_in_the_sample(client_id, walks, answers)
+}
