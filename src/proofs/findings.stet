@@ -64,10 +64,8 @@ proof fn open_in_the_sample(client_id: Str, walks: [Walk], answers: Replies) {
   claim has_open(client_id, due(walks, answers)) == owes_an_answer(client_id, walks, answers)
 
   if walks.last() is some(last) {
-    earlier = walks[..walks.size - 1]
-    open_in_the_sample(client_id, earlier, answers)
+    open_in_the_sample(client_id, walks[..walks.size - 1], answers)
     open_among_the_lines(client_id, last.lines, last, answers)
-    prove due(walks, answers) == due(earlier, answers) + due_among(last.lines, last, answers)
   }
 }
 
