@@ -3,7 +3,7 @@
 `letterpack` draws a repeatable, value-weighted sample from a list of holdings, and writes
 confirmation letters, control lists and a record of the selection. In each category it steps through
 the running total at a fixed interval, from a start that the seed decides. Once the replies are in, it
-evaluates them.
+evaluates them, and can remind the clients who haven't answered.
 
 ## Running it
 Build it with `stet build`, and try it on the files in example/:
@@ -110,6 +110,32 @@ does it allow for zero values that weren't sampled, unless a sampled one differs
 
 Two million holdings take about 6 seconds, or 15 seconds and 2.4 GB if every one has a reply.
 
+## Reminding those who haven't answered
+Add `--remind` to an evaluation. The example's replies are complete, so this uses a selection.csv in
+which nothing has been filled in yet:
+
+    tmp/main --holdings example/holdings.csv --mailing example/mailing.csv --plan example/plan.csv \
+      --seed 2026-year-end --as-of 2026-12-31 --bank "Example Private Bank" \
+      --reply-to "Example Audit AG" --reply-to "8010 Zürich" \
+      --replies example/pack/selection.csv --remind --out tmp/reminded
+
+It writes the same three files, and a reminder for each client who takes mail and still has an open
+holding. After the evaluation's four lines, it prints:
+
+    Reminders: 4.
+
+A reminder is the client's first letter with one more line, in bold above the subject. It keeps its
+reference, as in reminders/L0003.html, and doesn't show which holdings are open. If there are none to
+write, there's no reminders folder. Without `--replies`, `--remind` exits with 2.
+
+**A client who is marked for no mail isn't reminded,** so `Reminders: 0.` doesn't mean that nothing is
+open. Look in results.csv for open rows whose reference begins with F.
+
+Compare the two records before you mail the reminders. With another seed, plan or input file, the
+references may be other clients', or a reminder may go to someone who was never asked.
+
+Two million holdings that are all open, with 180,000 reminders, take about 10 seconds and 2.4 GB.
+
 ## How it's checked
 **Proved** of the pack that the command lays out, for the seed that was given and the holdings, plan
 and instructions as they were read:
@@ -138,7 +164,15 @@ and instructions as they were read:
   holding has no answer, the whole has no upper limit.
 - In each direction, found ≤ projected ≤ upper limit, for each category and for the whole.
 - Wherever results.csv has a row, its reference is that of the client whose id is beside it.
-- A run with `--replies` that exits with 0 has laid out the evaluation, and no letters.
+- A run with `--replies` that exits with 0 has laid out the evaluation, and no first letters.
+
+**Proved** of the reminders, for that same draw and those replies:
+- A run with `--remind` that exits with 0 has laid out a reminder for each client who has a letter
+  in the draw and a sampled holding with no answer. Nobody else gets one, and nobody gets two.
+- No reminder is laid out for a client who is marked for no mail, or in a run without `--remind`.
+- A reminder is laid out from the same statement as its client's first letter, and under the same
+  reference. Its text is the same whichever of the holdings were sampled, and the function that
+  writes it isn't given the replies.
 
 The proofs begin once the files have been read, and end where the results are turned into text. They
 say nothing about a run that stops early.
@@ -162,15 +196,19 @@ say nothing about a run that stops early.
   whole's, which is proved.
 - Which rows results.csv has, and what the evaluation's files and printed lines say. Every cell of
   both sheets is compared with a separate implementation, on 200,000 holdings.
+- That a reminder differs from the first letter by its one line alone, the name that it's saved
+  under, the number that's printed, and that `--remind` doesn't change the other three files. On
+  200,000 holdings, each reminder is compared with the pack's letter.
 - That a second run gives the same files, and that the order of the holdings' rows doesn't change the
   sample.
 - That a pack appears whole or not at all, through kills, power cuts, a failing disk and a second run
   at the same time, that it never replaces another, and that only its owner can read it. A run
-  that's asked to stop leaves no unfinished files. An evaluation is saved by the same code.
+  that's asked to stop leaves no unfinished files. An evaluation, with any reminders, is saved by
+  the same code.
 
 **Checked at run time:** arithmetic never overflows silently. The program can read only its
 inputs, and write only its output folder.
 
-**Not checked:** how a letter looks in print, whether your browser repeats the table's heading on
-each page, and whether the address fits your envelopes. Print a long one first, and have a native
-speaker read the wording in src/wording.stet.
+**Not checked:** how a letter or a reminder looks in print, whether your browser repeats the table's
+heading on each page, and whether the address fits your envelopes. Print a long one first, and have a
+native speaker read the wording in src/wording.stet.
