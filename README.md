@@ -137,55 +137,53 @@ references may be other clients', or a reminder may go to someone who was never 
 Two million holdings that are all open, with 180,000 reminders, take about 10 seconds and 2.4 GB.
 
 ## How it's checked
-**Proved** of the pack that the command lays out, for the seed that was given and the holdings, plan
-and instructions as they were read:
-- Each holding is stepped through once, unchanged, on the one running total for its category and
-  sign, in order of client id and holding id.
-- Each running total has its plan's interval, and the weights and the start that the record's steps
-  give. A holding is selected exactly when its step passes a selection point.
+The proofs cover what a successful run works out, from its seed and from the files as they were read.
+Reading those files, putting the results into letters and sheets, and saving them are only tested.
+
+**Proved** of a draw:
+- Each holding is counted once, unchanged, in the running total for its category and sign, in order of
+  client id and holding id.
+- The intervals, weights and starts are those that the steps in record.txt give. A holding is selected
+  exactly when a selection point falls in its part of the running total.
 - Every holding at least as large as its interval is selected, and so is every overdraft that large.
-- The sampled total is that of the selected holdings. With the unsampled total, it adds up exactly to
-  the holdings, in value and in number.
-- Each selected client is down for exactly one letter or, if marked for no mail, one follow-up and no
-  letter. Nobody else is down for either.
-- The statement behind a letter or a follow-up has each of its client's holdings once and no one
-  else's, and that client's name and address.
-- In a draw without `--replies` that exits with 0, each letter that's due is laid out, from its own
-  statement. No other letter is.
-- Letters and follow-ups are each in order of client id, and no two of them share a reference.
-- Wherever the checklist, the follow-up list or selection.csv has a row, its reference is that of
-  the client whose id is beside it. That client's letter is laid out under the same one.
+- The sampled total is that of the selected holdings. The sampled and unsampled totals add up exactly
+  to the whole, in value and in number.
+- Each selected client is assigned exactly one letter or, if marked for no mail, one follow-up and no
+  letter. Nobody else is assigned either.
+- A letter or a follow-up is assigned its client's name and address, each of their holdings once, and
+  no one else's.
+- Letters and follow-ups are each in order of client id, and no two are assigned the same reference.
 
-**Proved** of an evaluation, for that same draw and the replies as they were read:
-- Each holding's status, difference and projection, and the whole's numbers, values and six figures,
-  are exactly what the record's steps give. Each direction's figures come from its own differences.
+**Proved** of an evaluation:
+- Each holding's status, difference and projection are exactly what the steps in record.txt give. So
+  are the whole's counts, values and six figures. Differences in opposite directions never offset.
 - The agreed, different and open holdings add up to the sample, in number and in value.
-- The number agreed is that of the sampled holdings whose own value was confirmed. If a sampled
-  holding has no answer, the whole has no upper limit.
+- A sampled holding counts as agreed only if its own value was confirmed. If one has no answer, the
+  whole has no upper limit.
 - In each direction, found ≤ projected ≤ upper limit, for each category and for the whole.
-- Wherever results.csv has a row, its reference is that of the client whose id is beside it.
-- A run with `--replies` that exits with 0 has laid out the evaluation, and no first letters.
 
-**Proved** of the reminders, for that same draw and those replies:
-- A run with `--remind` that exits with 0 has laid out a reminder for each client who has a letter
-  in the draw and a sampled holding with no answer. Nobody else gets one, and nobody gets two.
-- No reminder is laid out for a client who is marked for no mail, or in a run without `--remind`.
-- A reminder is laid out from the same statement as its client's first letter, and under the same
-  reference. Its text is the same whichever of the holdings were sampled, and the function that
-  writes it isn't given the replies.
+**Proved** of the reminders:
+- With `--remind`, a client is assigned one reminder if they have a letter in the draw and a sampled
+  holding with no answer. Nobody else is assigned one, and nobody two.
+- A client who is marked for no mail is never assigned one, and nobody is without `--remind`.
+- A reminder is assigned the same name, address, holdings and reference as its client's first letter.
+  Given those, it reads the same whichever of the holdings were sampled.
 
-The proofs begin once the files have been read, and end where the results are turned into text. They
-say nothing about a run that stops early.
+An evaluation and its reminders are proved against the draw that their own run repeats. Nothing checks
+that it's the draw you mailed, so compare the two records.
 
 **Only tested:**
 - Reading the files, and refusing their mistakes. The draw relies on that for every holding to have a
   plan and instructions, and for the totals to fit. On generated files of all three kinds, two stray
   quotes that join rows have to be refused, in whichever rows and column they are.
 - That the seed, the bank's name and the reply address reach the pack as they were typed.
-- What the letters and the record say, which rows the lists have and what's in their other cells,
-  and the name that each file is saved under. The example's pack is compared byte for byte. On
+- That each letter and reminder is saved, once and under its own name. It's proved only that the run
+  makes a page for each one that's due, and no other.
+- What the letters, the lists and the record say. The example's pack is compared byte for byte. On
   generated holdings, the files have to agree with each other, and a letter mustn't change with what
   other clients hold.
+- That a client has the same reference in their letter, the lists and results.csv. Each sheet is
+  proved to put a client's own reference beside their id, provided that it's given this draw's clients.
 - That references count up from L0001 and F0001, and that each letter's table is headed by its own
   reference and no other.
 - That the worksheet repeats the draw, and how many points each holding hit. Every cell is compared
@@ -196,9 +194,9 @@ say nothing about a run that stops early.
   whole's, which is proved.
 - Which rows results.csv has, and what the evaluation's files and printed lines say. Every cell of
   both sheets is compared with a separate implementation, on 200,000 holdings.
-- That a reminder differs from the first letter by its one line alone, the name that it's saved
-  under, the number that's printed, and that `--remind` doesn't change the other three files. On
-  200,000 holdings, each reminder is compared with the pack's letter.
+- That a reminder differs from the first letter by its one line alone, so that it shows the same
+  reference and nothing from the replies. On 200,000 holdings, each is compared with the pack's letter.
+- The printed number of reminders, and that `--remind` doesn't change the other three files.
 - That a second run gives the same files, and that the order of the holdings' rows doesn't change the
   sample.
 - That a pack appears whole or not at all, through kills, power cuts, a failing disk and a second run
@@ -207,8 +205,12 @@ say nothing about a run that stops early.
   the same code.
 
 **Checked at run time:** arithmetic never overflows silently. The program can read only its
-inputs, and write only its output folder.
+inputs, and write only its output folder. It builds that in a private folder beside it, named
+.partial-tree-of-NAME. A killed run can leave client data there, until the next run into that output.
 
 **Not checked:** how a letter or a reminder looks in print, whether your browser repeats the table's
 heading on each page, and whether the address fits your envelopes. Print a long one first, and have a
 native speaker read the wording in src/wording.stet.
+
+Nor is the upper limit's 95% confidence checked, only its arithmetic. A holding that's booked far below
+its true size is seldom sampled, and its difference alone can be above the limit.
