@@ -49,3 +49,54 @@ documented, follows a ticket or could fairly be wanted.
    - A pack's own selection.csv, if a comma-separated holdings file has the description
      `Gold bars; fine; Zurich` with a second line `nos. 1; 2; 3; 4; 5`. The draw accepts it, but
      between the sheet's semicolons it seems to contain other rows.
+
+## 2027-01-08, a second review, at c59f6a4
+**No bug found.** This one looked where the review above didn't.
+
+### Tried, on the built program
+- The command line: edge dates, missing and misspelt options, values that look like options, and
+  seeds, bank names and reply addresses with line breaks, markup or odd Unicode.
+- Paths with `..`, linked parents, odd characters and 255-byte names. A link or a folder planted at
+  .partial-tree-of-NAME, three umasks, closed standard streams and too few file descriptors.
+- 630 draws and reminder runs with a failing system call, such as a sync, a rename or a close, at
+  each place in turn. The output was always whole or absent, and whole if the run exited with 0.
+- 109,795 holding ids, including every one of up to four characters from 19 troublesome ones. Each
+  had its own answer in selection.csv, and got it. Every Unicode character went through a letter.
+- Chance itself. Over 2,000 seeds, each of the example's holdings was sampled about as often as its
+  size calls for. In 600 audits of a book with randomly placed false holdings, the upper limit always
+  covered the true overstatement.
+- Exports with CR line ends, a `sep=` line, a total row or 16,384 columns, and one of 4.4 GB, which
+  took 19 seconds.
+
+Still not tried: printing a letter, or a real spreadsheet. There was no browser or spreadsheet to use.
+
+### More gaps for the owner to decide
+Each was seen, worst first. None is counted as a bug, for the same reasons as above.
+
+1. **Errors in a regular pattern can be missed far more often than 5% of the time.** Give 100 clients
+   two holdings of 50'000 each, with an interval of 200'000, and let every client's second holding be
+   fictitious. The books are 5'000'000 too high, but 101 of 200 seeds gave a limit below that, such
+   as 600'000.00 with nothing found. That comes of SPEC.md's fixed interval: the seed moves the start,
+   and the bank's ids decide the order. Neither README.md nor record.txt warns of it.
+2. **Comparing the two records doesn't settle whether the reminders are right.**
+   - record.txt leaves out `--reply-to`. Draw with `Example Audit AG` and remind with `Somebody Else`.
+     The records match, and the reminders ask clients to return their holdings to Somebody Else.
+   - Correcting C1001's street, as after a returned letter, changes just the mailing file's SHA-256.
+     So does marking C1001 `no_mail` and C1004 `send`, which moves L0001 to L0003 to other clients. The
+     records don't tell the harmless change from the harmful one.
+3. **A no-mail instruction under a slightly different id is ignored without a word.** Add the row
+   `c1001,Anna Muster,,de,no_mail,` to example/mailing.csv, and she still gets her letter. So she does
+   if the id is `C1001` with an unseen U+FEFF or U+200B. NOTES.md says that ids are compared exactly.
+   Likewise, a holding that's repeated with U+200B after its id counts twice.
+4. **The replies have to include every earlier answer.** Leave L0001's row out of example/replies.csv,
+   as in a file of just the week's new replies. That client is reminded, and their difference of 6'000
+   drops out of "found". That's the ticket's rule, but README.md doesn't say to keep one growing file.
+5. **The sheets can put a `'` inside a cell,** where NOTES.md and record.txt speak only of one in front.
+   It guards against formulas, but the description `Alpen N, nom. 100,-` becomes `Alpen N, nom. 100,'-`
+   in selection.csv. Rename the example's Cash to `Cash;+other`, and the worksheet has `Cash;'+other`.
+   Hashing that in step 5 gives a start of 346956.14, where the draw's is 16660.31.
+6. **Exit 3 doesn't always mean that nothing was left.** If the last sync fails, the whole pack is
+   there. If the cleanup fails too, as with `ulimit -n 10`, the hidden .partial-tree-of-NAME stays, and
+   can hold client data. The message mentions neither.
+7. **Some line breaks don't become lines in a letter:** any in a client's name or in one `--reply-to`,
+   and a lone CR in an address. The parts go in one element of the page, with no break between them.
