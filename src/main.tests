@@ -927,3 +927,67 @@ test "whatever fails, the reminders are saved with their evaluation or not at al
     check_all_or_nothing("{command} --seed 1 --replies replies --remind --out results")
   })
 }
+
+const wrong_reference = "reference isn't this client's in this run"
+
+test "a client who is marked for no mail after the draw doesn't shift the others' references"
+    with scenarios {
+  with_example(() => {
+    expect run_command("{example_draw} --out pack").exit_code == 0
+    write_file("mailing", saved("mailing").replace("Zürich\",de,send", "Zürich\",de,no_mail"))
+    expect run_command("{example_draw} --replies pack/selection.csv --remind --out results")
+      == CommandResult {
+        exit_code: 1,
+        stderr: "letterpack: pack/selection.csv: line 2: {wrong_reference}\n",
+      }
+
+    expect files_under("results").is_empty()
+  })
+}
+
+test "a reference is checked on an unanswered extra, and without --remind" with scenarios {
+  with_example(() => {
+    write_file(
+      "replies",
+      """
+        reference;client_id;holding_id;value_chf;confirmed_chf
+        L0001;C1001;1001-20;1246000.00;1246000.00
+        F0001;C1004;1004-01;924000.00;924000.00
+        L0003;C1005;1005-20;87930.00;
+        """,
+    )
+    expect run_command("{example_draw} --replies replies --out results")
+      == CommandResult { exit_code: 1, stderr: "letterpack: replies: line 4: {wrong_reference}\n" }
+    expect files_under("results").is_empty()
+  })
+}
+
+// Has a reference with spaces around it, and one that's left empty.
+const referenced_replies = """
+  reference;client_id;holding_id;value_chf;confirmed_chf
+  L0001;C1001;1001-20;1246000.00;
+   L0002 ;C1002;1002-02;-350000.00;-350500.00
+  ;C1002;1002-20;611400.00;611400.00
+  L0003;C1003;1003-30;258654.00;258654.00
+  L0004;C1005;1005-01;-1338.00;-1338.00
+  L0004;C1005;1005-20;87930.00;87930.00
+  F0001;C1004;1004-01;924000.00;924000.00
+  F0001;C1004;1004-20;412366.50;
+  """
+
+test "a street that's corrected after the draw moves no reference" with scenarios {
+  with_example(() => {
+    write_file("mailing", saved("mailing").replace("Seestrasse 12", "Seestrasse 21"))
+    write_file("replies", referenced_replies)
+    expect run_command("{example_draw} --replies replies --remind --out results") == CommandResult {
+      stdout: "Sampled 7 of 14 holdings, CHF 2'489'682.50 of 3'574'535.10.\n"
+        + "Agreed: 3. Different: 1. Open: 3. Extra: 2.\n"
+        + "Books too high: found CHF 500.00, projected 500.00, upper limit not yet known.\n"
+        + "Books too low: found CHF 0.00, projected 0.00, upper limit not yet known.\n"
+        + "Reminders: 2.\n",
+    }
+
+    expect reminders_in("results") == ["L0001.html", "L0003.html"]
+    expect saved("results/reminders/L0001.html").contains("<div>Seestrasse 21</div>")
+  })
+}
