@@ -7,12 +7,14 @@ import io
 import sockets
 import system
 import time
+import ./control_lists
 import ./evaluation { Evaluation }
 import ./inputs
 import ./letter { Audit }
 import ./pack { Pack }
 import ./record
 import ./reminders { Reminders }
+import ./replies { Replies }
 import ./sheet
 
 // Draws a repeatable, value-weighted sample of holdings, and writes it to a new folder.
@@ -68,6 +70,13 @@ claim never uses letter.page except [Pack.each_file]
 claim before Evaluation.new(drawn, answers, _, _) {
   (last Pack.new returned made and identical(made, drawn))
     and (last inputs.read_replies returned replied and identical(replied, answers))
+}
+
+// No answer is taken from a row whose reference is filled in and isn't its client's in that pack.
+claim before Replies.add(_, client_id, _, _) {
+  last Pack.new returned made
+    and last sheet.Row.cell(column: "reference") returned reference
+    and (reference.is_empty() or control_lists.is_own_reference(reference, client_id, made.mailing))
 }
 
 claim before Evaluation.each_file(evaluated, _, _) {

@@ -4,7 +4,7 @@ import unix
 import server/scenarios {
   CommandResult, check_all_or_nothing, check_concurrent, read_file, run_command, write_file,
 }
-import ./fixtures { heading_rows, rows_of }
+import ./fixtures { Owner, heading_rows, rows_of }
 
 const plan_file = "category,interval,negative_interval,zero_every\ncash,1000000,10,none\n"
 
@@ -989,5 +989,73 @@ test "a street that's corrected after the draw moves no reference" with scenario
 
     expect reminders_in("results") == ["L0001.html", "L0003.html"]
     expect saved("results/reminders/L0001.html").contains("<div>Seestrasse 21</div>")
+  })
+}
+
+type Filing = as_mailed | empty | lower_case | cut_short | first_letter | first_follow_up
+data ReplyRow { filing: Filing, is_answered: Bool }
+
+table reference_cell(filing: Filing, mailed: Str) -> Text {
+  :as_mailed       | _ => mailed
+  :empty           | _ => ""
+  :lower_case      | _ => mailed.lower_ascii()
+  :cut_short       | _ => mailed.first_bytes(4)
+  :first_letter    | _ => "L0001"
+  :first_follow_up | _ => "F0001"
+}
+
+// Draws from these clients' holdings, and returns the reference that the pack gives each of them.
+// Each has a large holding that's sampled, and a zero one that isn't.
+fn references_drawn(owners: [Owner], no_mail: [Owner], folder: Str) -> Map<Text, Text> {
+  holdings =
+    owners.map(owner => "{owner.name},large,cash,Account,1000000\n{owner.name},zero,cash,Account,0")
+  clients = owners.map(
+    owner => "{owner.name},Name,Street,en,{if no_mail.has(owner) { "no_mail" } else { "send" }}"
+  )
+
+  write_file(
+    "holdings",
+    "client_id,holding_id,category,description,value_chf\n{holdings.join("\n")}",
+  )
+  write_file("mailing", "client_id,name,address,language,mail\n{clients.join("\n")}")
+  expect run_command("{command} --seed 1 --out {folder}").exit_code == 0
+  Map.of(csv.rows(saved("{folder}/selection.csv"), ';')[1..], row => (row[1], row[0]))
+}
+
+test "whatever changes after the draw, replies are accepted just if each reference is its client's" (
+  no_mail_then: List<Owner>,
+  no_mail_now: List<Owner>,
+  has_left: Owner?,
+  rows: [ReplyRow?; 6],
+  remind: Bool,
+) with scenarios {
+  with_tool(() => {
+    mailed = references_drawn(Owner.all, no_mail_then, "then")
+    owners = Owner.all.filter(owner => owner != has_left)
+    current = references_drawn(owners, no_mail_now, "now")
+
+    var file = "reference,{replies_header}", wrong_lines = List<Int>()
+    for owner in owners {
+      for at, holding in ["large,1000000", "zero,0"] {
+        row = rows[2 * Int(owner) + at] else continue
+        cell = reference_cell(row.filing, mailed[owner.name])
+        file.add("{cell},{owner.name},{holding},{if row.is_answered { "5" } else { "" }}\n")
+        if cell != "" and cell != current[owner.name] { wrong_lines.push(file.count("\n")) }
+      }
+    }
+
+    write_file("replies", file)
+    options = if remind { "--replies replies --remind" } else { "--replies replies" }
+    ran = run_command("{command} --seed 1 {options} --out results")
+    if wrong_lines.first() is some(line) {
+      expect ran == CommandResult {
+        exit_code: 1,
+        stderr: "letterpack: replies: line {line}: {wrong_reference}\n",
+      }
+
+      expect files_under("results").is_empty()
+    } else {
+      expect ran.exit_code == 0
+    }
   })
 }
