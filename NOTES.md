@@ -26,6 +26,7 @@
     reminders from one run.
 12. A reminder doesn't show which holdings are open or were sampled, or any confirmed amount. It's a
     letter, so rules 3, 7 and 8 hold of it too.
+13. No run succeeds with a reply filed under a reference that isn't its client's.
 
 ## Other rules
 - A letter lists all that its client holds, in every category. It doesn't say which were sampled.
@@ -73,7 +74,8 @@
   isn't yet known isn't worked out, so it can't be too large.
 - evaluation.csv is in order of category. Its total is the last row, and has no category.
 - An evaluation's record.txt begins with the draw's, unchanged, and names no client either.
-- An evaluation isn't checked against the pack. Auditors compare the two records.
+- An evaluation is checked against the pack only through the references that the replies fill in.
+  For the rest, auditors compare the two records.
 - `--remind` writes one reminder for each client who takes mail and has an open holding. An answer
   for an extra doesn't settle that, and an unsampled holding with no answer isn't open.
 - A reminder is the client's first letter, under the same reference, with one more line. That's in

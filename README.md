@@ -85,8 +85,12 @@ That repeats the draw, writes the files that are kept in example/results, and pr
 The replies are read like the other files, in any order, and need only `client_id`, `holding_id`,
 `value_chf` and `confirmed_chf`. An id may keep the `'` that the sheets put before it. You can add a
 row for any holding of a selected client. The run exits with 1 for a holding that's unknown, repeated
-or of an unselected client, for a `value_chf` that isn't the holding's, for a bad amount, and for a
-figure above CHF 92'233'720'368'547'758.07.
+or of an unselected client, for a `reference` that isn't exactly the client's in this run, for a
+`value_chf` that isn't the holding's, for a bad amount, and for a figure above
+CHF 92'233'720'368'547'758.07.
+
+**Only references that are filled in are checked,** so keep that column, and the rows that have no
+answer yet.
 
 The command doesn't read the pack, so a wrong seed or plan is noticed only if a row doesn't fit the
 new draw. Check that the evaluation's record.txt begins with the pack's.
@@ -131,6 +135,9 @@ write, there's no reminders folder. Without `--replies`, `--remind` exits with 2
 **A client who is marked for no mail isn't reminded,** so `Reminders: 0.` doesn't mean that nothing is
 open. Look in results.csv for open rows whose reference begins with F.
 
+**If a client objects to mail after the draw,** keep the draw's `mail` cells, and take their reminder
+out by hand. Changing a `mail` cell can move other clients' references.
+
 Compare the two records before you mail the reminders. With another seed, plan or input file, the
 references may be other clients', or a reminder may go to someone who was never asked.
 
@@ -155,6 +162,7 @@ Reading those files, putting the results into letters and sheets, and saving the
 - Letters and follow-ups are each in order of client id, and no two are assigned the same reference.
 
 **Proved** of an evaluation:
+- An answer is taken only if the reference that was read with it is empty or its client's own.
 - Each holding's status, difference and projection are exactly what the steps in record.txt give. So
   are the whole's counts, values and six figures. Differences in opposite directions never offset.
 - The agreed, different and open holdings add up to the sample, in number and in value.
@@ -189,7 +197,8 @@ that it's the draw you mailed, so compare the two records.
 - That the worksheet repeats the draw, and how many points each holding hit. Every cell is compared
   with a separate implementation of the record's steps, on 200,000 holdings.
 - Reading the replies, matching their ids and refusing their mistakes, and that a figure is refused
-  only if it's too large.
+  only if it's too large. On generated replies, answered or not, a run has to succeed just if every
+  filled-in reference is right.
 - That each category's row is worked out from just that category's holdings. The calculation is the
   whole's, which is proved.
 - Which rows results.csv has, and what the evaluation's files and printed lines say. Every cell of

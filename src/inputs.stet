@@ -1,7 +1,8 @@
 // Reads and checks the auditors' files. Any mistake stops the run, since skipping a row would
 // change the sample.
 import unicode
-import ./mailing { Client, Language, Mail }
+import ./control_lists
+import ./mailing { Client, Language, Mail, Mailing }
 import ./money { Chf }
 import ./replies { Replies }
 import ./sample { Holding, Plan, PositiveChf, Walk }
@@ -125,16 +126,12 @@ fn read_holding(row: Row) -> Holding {
   }
 }
 
-// The value of each of a client's holdings, by its id.
-data Book { values: Map<Text, Chf> = Map(), is_selected: Bool = false }
-
-fn books_of(walks: [Walk]) -> Map<Text, Book> {
-  var books = Map<Text, Book>()
+// The value of each holding, by client id and then holding id.
+fn books_of(walks: [Walk]) -> Map<Text, Map<Text, Chf>> {
+  var books = Map<Text, Map<Text, Chf>>()
   for walk in walks {
     for line in walk.lines {
-      edit book = books.get_or_insert(line.holding.client_id, Book {})
-      book.values[line.holding.id] = line.holding.value
-      if line.is_selected() { book.is_selected = true }
+      books.get_or_insert(line.holding.client_id, Map())[line.holding.id] = line.holding.value
     }
   }
 
@@ -142,24 +139,29 @@ fn books_of(walks: [Walk]) -> Map<Text, Book> {
 }
 
 // A client can dispute anything in their letter, so a row may be for any holding of a selected
-// client. Its value has to be the holding's, or the reply would be to some other question.
-pub fn read_replies(file: [u8], walks: [Walk]) -> Replies {
+// client. Its value has to be the holding's, or the reply would be to some other question. Any
+// reference has to be the client's, or this run's draw isn't the one that was mailed.
+pub fn read_replies(file: [u8], walks: [Walk], post: Mailing) -> Replies {
   books = books_of(walks)
+  references = control_lists.references(post)
   var answers = Replies {}, first_lines = Map<(Text, Text), Int>()
   sheet.each_row(file, ["client_id", "holding_id", "value_chf", "confirmed_chf"], [], row => {
     client_id =
       row.find_id("client_id", books) else fail row.mistake("the holdings have no such client_id")
     book = books[client_id]
-    id = row.find_id("holding_id", book.values)
-      else fail row.mistake("this client has no such holding_id")
-    if not book.is_selected { fail row.mistake("this client wasn't selected") }
+    id = row.find_id("holding_id", book) else fail row.mistake("this client has no such holding_id")
+    own_reference = references.get(client_id) else fail row.mistake("this client wasn't selected")
+    reference = row.cell("reference")
+    if not reference.is_empty() and reference != own_reference {
+      fail row.mistake("reference isn't this client's in this run")
+    }
 
     first_line = first_lines.get_or_insert((client_id, id), row.line())
     if first_line != row.line() {
       fail row.mistake("line {first_line} is for the same holding")
     }
 
-    if read_amount(row, "value_chf") != book.values[id] {
+    if read_amount(row, "value_chf") != book[id] {
       fail row.mistake("value_chf isn't this holding's value")
     }
 

@@ -246,7 +246,9 @@ test "a file is refused wherever two stray quotes join its rows" (export: Export
 
 // The holdings of CHF 100 or more are selected, and those of zero value aren't.
 fn replies_to(held: [Holding], file: Str) -> List<Chf?> {
-  answers = read_replies(file, sample.draw(held, plans("cash,100,,none"), "seed"))
+  walks = sample.draw(held, plans("cash,100,,none"), "seed")
+  instructions = Map.of(held, one => (one.client_id, clients_of([])["ann"]))
+  answers = read_replies(file, walks, Mailing.new(walks.flat_map(walk => walk.lines), instructions))
   held.map(one => answers.confirmed(one))
 }
 

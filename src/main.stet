@@ -129,7 +129,10 @@ fn draw(options: Options) -> Pack {
 
 fn evaluate(drawn: Pack, file: cli.File, remind: Bool) -> Evaluation {
   replies_file = read_input(file.path())
-  answers = inputs.read_replies(replies_file, drawn.walks) catch e { fail mistake_in(file, e) }
+  answers = inputs.read_replies(replies_file, drawn.walks, drawn.mailing) catch e {
+    fail mistake_in(file, e)
+  }
+
   Evaluation.new(drawn, answers, record.hash(replies_file), remind) catch _ {
     fail Failure {
       exit_code: 1,
