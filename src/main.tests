@@ -1059,3 +1059,52 @@ test "whatever changes after the draw, replies are accepted just if each referen
     }
   })
 }
+
+fn near_miss_on(line: Int) -> CommandResult {
+  CommandResult {
+    exit_code: 1,
+    stderr: "letterpack: mailing: line {line}: "
+      + "this no_mail row has no holdings, but its id nearly matches another\n",
+  }
+}
+
+test "a no_mail row under nearly a client's id is refused, in a draw and a reminder"
+    with scenarios {
+  id = each("c1001", "C1001\u{200b}", "C1001\u{feff}")
+  options = each("", "--replies replies --remind")
+  with_example(() => {
+    write_file("mailing", "{saved("mailing")}{id},Anna Muster,,de,no_mail,\n")
+    expect run_command("{example_draw} {options} --out pack") == near_miss_on(line: 14)
+    expect files_under("pack").is_empty()
+  })
+}
+
+test "a near miss is refused above its client's row, and if they aren't selected" with scenarios {
+  rows = "C1999,Former Client,,de,no_mail,\n\u{feff}C1006\u{200b},Peter Beispiel,,de,no_mail,\n"
+  with_example(() => {
+    write_file("mailing", saved("mailing").replace("mail,note\n", "mail,note\n{rows}"))
+    expect run_command("{example_draw} --out pack") == near_miss_on(line: 3)
+    expect files_under("pack").is_empty()
+  })
+}
+
+test "other ids that differ only in case are different clients" with scenarios {
+  with_tool(() => {
+    holdings: List<Text> = ["A,a1,Cash,Konto,100", "a,a2,Cash,Account,200", "B,b1,Cash,Account,0"]
+    clients: List<Text> = [
+      "A,Anna Muster,Seestrasse 12,de,send",
+      "a,Alex Example,,en,no_mail",
+      "B,Sample Trust,,en,no_mail",
+      "b,Former Trust,,en,no_mail",
+      "Z,Former Client,Weg 1,de,send",
+      "z,Other Former Client,,de,no_mail",
+    ]
+    expect run_on(holdings, clients) == CommandResult {
+      stdout: "Sampled 2 of 3 holdings, CHF 300.00 of 300.00.\n"
+        + "Letters: 1. No-mail clients to follow up: 1.\n",
+    }
+
+    expect saved("pack/letters/L0001.html").contains("<div>Anna Muster</div>")
+    expect cells("pack/follow-up.csv", ["name"]) == ["Alex Example"]
+  })
+}
