@@ -126,6 +126,25 @@ fn read_holding(row: Row) -> Holding {
   }
 }
 
+// An id without the slips that are easiest to overlook. Everything else compares ids exactly.
+fn loose_id(id: Str) -> Text {
+  id.lower_ascii().replace("\u{200b}", "").replace("\u{feff}", "")
+}
+
+// Whether every no_mail row whose id looks like a mailed holder's has holdings of its own.
+pub spec fn misses_no_instruction(holdings: [Holding], clients: Map<Text, Client>) -> Bool {
+  every holding in holdings {
+    every id, other in clients {
+      if clients.get(holding.client_id) is some(holder)
+          and holder.mail is :send
+          and other.mail is :no_mail
+          and loose_id(id) == loose_id(holding.client_id) {
+        any own in holdings { own.client_id == id }
+      }
+    }
+  }
+}
+
 // The value of each holding, by client id and then holding id.
 fn books_of(walks: [Walk]) -> Map<Text, Map<Text, Chf>> {
   var books = Map<Text, Map<Text, Chf>>()

@@ -62,6 +62,9 @@ claim before Pack.new(holdings, clients, sources) {
     and any cli.read<Options>(_, _, _, _, _) returned options { options.seed == sources.seed }
 }
 
+// Nobody who may be written to has a no_mail row that was left unused by a slip in its id.
+claim before Pack.new(holdings, clients, _) { inputs.misses_no_instruction(holdings, clients) }
+
 // That's the pack whose files are laid out, and no letter is laid out anywhere else.
 claim before Pack.each_file(drawn, _, _) { last Pack.new returned made and identical(made, drawn) }
 claim never uses letter.page except [Pack.each_file]

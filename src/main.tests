@@ -5,6 +5,7 @@ import server/scenarios {
   CommandResult, check_all_or_nothing, check_concurrent, read_file, run_command, write_file,
 }
 import ./fixtures { Owner, heading_rows, rows_of }
+import ./mailing
 
 const plan_file = "category,interval,negative_interval,zero_every\ncash,1000000,10,none\n"
 
@@ -1106,5 +1107,60 @@ test "other ids that differ only in case are different clients" with scenarios {
 
     expect saved("pack/letters/L0001.html").contains("<div>Anna Muster</div>")
     expect cells("pack/follow-up.csv", ["name"]) == ["Alex Example"]
+  })
+}
+
+// Two ids nearly match just if they have the same stem. Ü isn't read as ü, and U+200C isn't
+// dropped.
+table Stem     | first: Str  | second: Str {
+  plain        | "a"         | "z"
+  small_umlaut | "a"         | "ü"
+  large_umlaut | "a"         | "Ü"
+  joined       | "a\u{200c}" | "z"
+}
+
+table Unseen | text: Str {
+  nothing    | ""
+  zero_width | "\u{200b}"
+  order_mark | "\u{feff}"
+  several    | "\u{feff}\u{200b}\u{200b}"
+}
+
+data Spelling { stem: Stem, capitals: [Bool; 2], unseen: [Unseen; 3] }
+
+fn Spelling.id(self) -> Text {
+  first = if @capitals[0] { @stem.first.upper_ascii() } else { Text(@stem.first) }
+  second = if @capitals[1] { @stem.second.upper_ascii() } else { Text(@stem.second) }
+  "{@unseen[0].text}{first}{@unseen[1].text}{second}{@unseen[2].text}"
+}
+
+// A holding is either sure to be selected, or sure not to be.
+data Instruction { spelling: Spelling, mail: mailing.Mail, holding_is_selected: Bool? }
+
+test "a run is refused just if a no_mail row could be meant for a client who takes mail" (
+  drawn: List<Instruction>,
+) with scenarios {
+  rows = Map.of(drawn, row => (row.spelling.id(), row)).values()
+  holdings = rows.filter_map(
+    row => row.holding_is_selected.map(
+      is_selected => "{row.spelling.id()},H,Cash,Account,{if is_selected { 100 } else { 0 }}"
+    )
+  )
+
+  mailed = rows.filter(row => row.mail is :send and row.holding_is_selected is not none)
+  first_missed = rows.find_where(
+    row => row.mail is :no_mail
+      and row.holding_is_selected is none
+      and mailed.any(other => other.spelling.stem == row.spelling.stem)
+  )
+
+  with_tool(() => {
+    ran = run_on(holdings, rows.map(row => "{row.spelling.id()},Name,Street,en,{row.mail.name}"))
+    if first_missed is some(at) {
+      expect ran == near_miss_on(line: at + 2)
+      expect files_under("pack").is_empty()
+    } else {
+      expect ran.exit_code == 0
+    }
   })
 }
