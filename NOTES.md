@@ -43,6 +43,8 @@
 - A client with no mailing instructions is a mistake, even if they wouldn't have been selected.
 - Spaces around a cell are dropped. Ids and categories are then compared exactly, so `Cash` isn't
   `cash`. Column names ignore case, and unknown columns are ignored.
+- Only the check for a `no_mail` row that nearly matches another id compares loosely. It needs the
+  holdings, so a mistake in those is reported first. An evaluation makes that check too.
 - A seed, a bank's name or a reply address that's blank or isn't UTF-8 is refused.
 - An option that's given twice is refused, apart from --reply-to.
 - Amounts are never rounded. One with a comma, an exponent or more than two decimals is refused.

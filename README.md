@@ -45,6 +45,11 @@ in `1234.5` or `-1'234.50`.
 | | `negative_interval` | The step through the negative values. It's at most `interval`, which empty means too. `0.01` selects them all |
 | | `zero_every` | N selects every Nth holding of zero value, so `1` selects them all. Or `none` |
 
+A `no_mail` row whose id has no holdings is refused if it nearly matches the id of a `send` client who
+has some, whether or not they're selected. That check reads A to Z as a to z, and drops the invisible
+U+200B and U+FEFF. Ids are otherwise compared exactly. **Other slips in an id aren't noticed,** so with
+`no_mail` under C1O01, C1001 can still get a letter.
+
 Two stray quotes can make one cell of the rows between them, so a cell that seems to contain other
 rows is refused. That check goes by the cell's shape, and has two limits. It can refuse an honest
 cell of several lines, which is read once you join its lines. And it can miss a swallowed mailing row
@@ -157,6 +162,8 @@ Reading those files, putting the results into letters and sheets, and saving the
   to the whole, in value and in number.
 - Each selected client is assigned exactly one letter or, if marked for no mail, one follow-up and no
   letter. Nobody else is assigned either.
+- No `no_mail` row without holdings nearly matches a `send` client who has some. Which ids nearly
+  match, and which line is named, is only tested.
 - A letter or a follow-up is assigned its client's name and address, each of their holdings once, and
   no one else's.
 - Letters and follow-ups are each in order of client id, and no two are assigned the same reference.

@@ -76,7 +76,8 @@ fn read_client(row: Row) -> Client {
     .map(line => Text(unicode.trim(line)))
     .filter(line => not line.is_empty())
   if mail is :send and address.is_empty() { fail row.mistake("address is empty, but mail is send") }
-  Client { name: row.filled_cell("name"), address, language, mail, note: row.cell("note") }
+  name = row.filled_cell("name")
+  Client { name, address, language, mail, note: row.cell("note"), line: row.line() }
 }
 
 // What this returns can be drawn from: every category has a plan, and no total can overflow. Even a
@@ -140,6 +141,49 @@ pub spec fn misses_no_instruction(holdings: [Holding], clients: Map<Text, Client
           and other.mail is :no_mail
           and loose_id(id) == loose_id(holding.client_id) {
         any own in holdings { own.client_id == id }
+      }
+    }
+  }
+}
+
+// A row with no holdings is usually a former client's. But a no_mail row may have been meant for a
+// client whose id it nearly has, and their letter couldn't be taken back.
+pub fn refuse_near_misses(holdings: [Holding], clients: Map<Text, Client>) {
+  claim succeeds == misses_no_instruction(holdings, clients)
+
+  var holders = Set<Text>(), mailed = Set<Text>()
+  for at, holding in holdings {
+    invariant every id: Text {
+      holders.has(id) == any done in holdings[..at] { done.client_id == id }
+    }
+
+    holders.add(holding.client_id)
+  }
+
+  for id, client in clients {
+    invariant every loose: Text {
+      mailed.has(loose) == any done, other in clients {
+        not _rest.has(done)
+          and other.mail is :send
+          and holders.has(done)
+          and loose_id(done) == loose
+      }
+    }
+
+    if client.mail is :send and holders.has(id) { mailed.add(loose_id(id)) }
+  }
+
+  for id, client in clients {
+    invariant every done, other in clients {
+      if not _rest.has(done) and other.mail is :no_mail and not holders.has(done) {
+        not mailed.has(loose_id(done))
+      }
+    }
+
+    if client.mail is :no_mail and not holders.has(id) and mailed.has(loose_id(id)) {
+      fail sheet.Mistake {
+        line: client.line,
+        message: "this no_mail row has no holdings, but its id nearly matches another",
       }
     }
   }

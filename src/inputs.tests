@@ -49,10 +49,17 @@ test "mailing instructions are read" {
     language: :de,
     mail: :send,
     note: "",
+    line: 2,
   }
 
-  expect found.get("bo")
-    == Client { name: "Bo", address: [], language: :en, mail: :no_mail, note: "Ask Mr Frei" }
+  expect found.get("bo") == Client {
+    name: "Bo",
+    address: [],
+    language: :en,
+    mail: :no_mail,
+    note: "Ask Mr Frei",
+    line: 5,
+  }
 }
 
 test "unclear mailing instructions are refused" {

@@ -119,6 +119,8 @@ fn draw(options: Options) -> Pack {
     fail mistake_in(options.holdings, e)
   }
 
+  inputs.refuse_near_misses(holdings, clients) catch e { fail mistake_in(options.mailing, e) }
+
   sources = record.Sources {
     seed: options.seed,
     plans,
