@@ -1164,3 +1164,18 @@ test "a run is refused just if a no_mail row could be meant for a client who tak
     }
   })
 }
+
+test "an evaluation's record ends by saying when the upper limit can be too low" with scenarios {
+  with_example(() => {
+    write_file("replies", referenced_replies)
+    expect run_command("{example_draw} --replies replies --remind --out results").exit_code == 0
+    (_, some(ending)) = saved("results/record.txt").cut_text("It can also be too low:\n")
+      else panic("the record has no warnings")
+    expect ending.lines() == [
+      "- for a holding booked far below its true size;",
+      "- for unsampled zero values;",
+      "- for errors that recur in step with the interval. With 200 equal holdings, every second one",
+      "  fictitious and every fourth sampled, 49 of 100 seeds gave too low a limit.",
+    ]
+  })
+}
