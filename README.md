@@ -108,8 +108,13 @@ amount, so above zero the books are too high, for overdrafts too. Each direction
 - **The upper limit** adds an allowance for sampling, at 95% confidence. It's `not yet known` while a
   holding that it covers is open. The whole's limit isn't the sum of the categories'.
 
-**The limit doesn't cover holdings that are missing from the list,** since they can't be sampled. Nor
-does it allow for zero values that weren't sampled, unless a sampled one differs.
+**The limit doesn't cover holdings that are missing from the list,** since they can't be sampled. **It
+can also be too low:**
+- for a holding booked far below its true size. That's seldom sampled, and its difference alone can be
+  above the limit;
+- for unsampled zero values, which it doesn't allow for unless a sampled one differs;
+- for errors that recur in step with the interval. With 200 equal holdings, every second one
+  fictitious and every fourth sampled, 49 of 100 seeds gave too low a limit.
 
 | In the new folder | Contents |
 |-|-|
@@ -208,6 +213,8 @@ that it's the draw you mailed, so compare the two records.
   filled-in reference is right.
 - That each category's row is worked out from just that category's holdings. The calculation is the
   whole's, which is proved.
+- The upper limit's 95% confidence, and only on eight books with known errors. It holds on four. The
+  other four are the cases that the record warns of.
 - Which rows results.csv has, and what the evaluation's files and printed lines say. Every cell of
   both sheets is compared with a separate implementation, on 200,000 holdings.
 - That a reminder differs from the first letter by its one line alone, so that it shows the same
@@ -227,6 +234,3 @@ inputs, and write only its output folder. It builds that in a private folder bes
 **Not checked:** how a letter or a reminder looks in print, whether your browser repeats the table's
 heading on each page, and whether the address fits your envelopes. Print a long one first, and have a
 native speaker read the wording in src/wording.stet.
-
-Nor is the upper limit's 95% confidence checked, only its arithmetic. A holding that's booked far below
-its true size is seldom sampled, and its difference alone can be above the limit.

@@ -90,4 +90,8 @@ results.csv shows steps 1, 2 and 4 for each holding, and evaluation.csv has the 
 above have the intervals, and show which strata have an unsampled holding. worksheet.csv is in the
 draw's own folder.
 
-The upper limit doesn't cover holdings that are missing from the list.
+The upper limit doesn't cover holdings that are missing from the list. It can also be too low:
+- for a holding booked far below its true size;
+- for unsampled zero values;
+- for errors that recur in step with the interval. With 200 equal holdings, every second one
+  fictitious and every fourth sampled, 49 of 100 seeds gave too low a limit.
