@@ -1179,3 +1179,22 @@ test "an evaluation's record ends by saying when the upper limit can be too low"
     ]
   })
 }
+
+test "both records give the reply address under the seed, so that another one shows"
+    with scenarios {
+  with_example(() => {
+    options = "{inputs_and_date} --bank Testbank --seed 2026-year-end"
+    auditors = `--reply-to "Example Audit AG" --reply-to "8010 Zürich"`
+    remind = "--replies pack/selection.csv --remind"
+    expect run_command("{options} {auditors} --out pack").exit_code == 0
+    expect run_command("{options} {auditors} {remind} --out same").exit_code == 0
+    expect run_command("{options} --reply-to 'Somebody Else' {remind} --out other").exit_code == 0
+    expect saved("pack/record.txt").lines()[4..6] == [
+      `Seed, as a JSON string: "2026-year-end"`,
+      `Reply address, as JSON strings: "Example Audit AG", "8010 Zürich"`,
+    ]
+
+    expect saved("same/record.txt").starts_with(saved("pack/record.txt"))
+    expect saved("other/record.txt").lines()[5] == `Reply address, as JSON strings: "Somebody Else"`
+  })
+}
