@@ -1,5 +1,7 @@
 // These tests run the real main on a simulated machine.
 import csv
+import json
+import shlex
 import unix
 import server/scenarios {
   CommandResult, check_all_or_nothing, check_concurrent, read_file, run_command, write_file,
@@ -1196,5 +1198,69 @@ test "both records give the reply address under the seed, so that another one sh
 
     expect saved("same/record.txt").starts_with(saved("pack/record.txt"))
     expect saved("other/record.txt").lines()[5] == `Reply address, as JSON strings: "Somebody Else"`
+  })
+}
+
+table Piece | text: Str {
+  word      | "Bern"
+  umlaut    | "ü"
+  space     | " "
+  quote     | "\""
+  backslash | "\\"
+  between   | "\", \""
+  lf        | "\n"
+  cr        | "\r"
+}
+
+type Pieces = List<Piece> where it.size <= 5
+type ReplyAddress = List<Pieces> where 1 <= it.size <= 3
+
+// The full stop keeps it from being blank.
+fn typed_text(pieces: [Piece]) -> Text { pieces.map(piece => piece.text).join("") + "." }
+
+// The options that a letter shows.
+data Letterhead { is_other_bank: Bool, is_other_day: Bool, reply_to: ReplyAddress }
+
+fn Letterhead.options(self) -> Text {
+  bank = if @is_other_bank { "Otherbank" } else { "Testbank" }
+  day = if @is_other_day { "2026-12-30" } else { "2026-12-31" }
+  reply_to = @reply_to.map(line => shlex.join(["--reply-to", typed_text(line)])).join(" ")
+  "{inputs_and_date.replace("2026-12-31", day)} --seed 1 --bank {bank} {reply_to}"
+}
+
+test "if an evaluation's record begins with the pack's, a reminder repeats its first letter" (
+  first: Letterhead,
+  other: Letterhead,
+) with scenarios {
+  second = each(
+    first,
+    Letterhead { ..first, is_other_bank: other.is_other_bank },
+    Letterhead { ..first, is_other_day: other.is_other_day },
+    Letterhead { ..first, reply_to: other.reply_to },
+    Letterhead { ..first, reply_to: first.reply_to.reversed() },
+  )
+  with_tool(() => {
+    expect run_command("{first.options()} --out pack").exit_code == 0
+    expect run_command(
+      "{second.options()} --replies pack/selection.csv --remind --out results"
+    ).exit_code == 0
+    if saved("results/record.txt").starts_with(saved("pack/record.txt")) {
+      expect saved("results/reminders/L0001.html") == saved("pack/letters/L0001.html")
+        .replace("<h1>", "<p><b>Erinnerung. Ihre Antwort steht noch aus.</b></p>\n<h1>")
+    } else {
+      expect second != first
+    }
+  })
+}
+
+test "any reply address can be read back from the record, in order and as typed" (
+  letterhead: Letterhead,
+) with scenarios {
+  with_tool(() => {
+    expect run_command("{letterhead.options()} --out pack").exit_code == 0
+    line = saved("pack/record.txt").lines()[5]
+    expect line.strip_prefix("Reply address, as JSON strings: ") is some(strings)
+      and json.decode<List<Text>>("[{strings}]")
+        == letterhead.reply_to.map(pieces => typed_text(pieces))
   })
 }
