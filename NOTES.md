@@ -27,6 +27,8 @@
 12. A reminder doesn't show which holdings are open or were sampled, or any confirmed amount. It's a
     letter, so rules 3, 7 and 8 hold of it too.
 13. No run succeeds with a reply filed under a reference that isn't its client's.
+14. If an evaluation's record begins with the pack's, each reminder has the reply address of its first
+    letter.
 
 ## Other rules
 - A letter lists all that its client holds, in every category. It doesn't say which were sampled.

@@ -64,7 +64,7 @@ whose `mail` cell is also invalid.
 | selection.csv | Each sampled holding, with the letter or follow-up that covers it |
 | worksheet.csv | Every holding's step along the running total, and the points that it hit |
 | reconciliation.csv | The sampled, unsampled and whole amounts, by category and in total |
-| record.txt | The seed, the plan, the starts, the inputs' SHA-256 and the steps for repeating the draw |
+| record.txt | The seed, the reply address, the plan, the starts, the inputs' SHA-256 and the steps for repeating the draw |
 
 The sheets are CSV. A spreadsheet may take an id such as MAR1 for a date, and may round a long amount
 when it saves a CSV. Excel opens only the first 1,048,576 rows.
@@ -149,7 +149,9 @@ open. Look in results.csv for open rows whose reference begins with F.
 out by hand. Changing a `mail` cell can move other clients' references.
 
 Compare the two records before you mail the reminders. With another seed, plan or input file, the
-references may be other clients', or a reminder may go to someone who was never asked.
+references may be other clients', or a reminder may go to someone who was never asked. With another
+`--reply-to`, clients are told to send their holdings there. If an older pack's record has no line for
+the reply address, compare the other lines, and check the address against one of its letters.
 
 Two million holdings that are all open, with 180,000 reminders, take about 10 seconds and 2.4 GB.
 
@@ -219,6 +221,8 @@ that it's the draw you mailed, so compare the two records.
   both sheets is compared with a separate implementation, on 200,000 holdings.
 - That a reminder differs from the first letter by its one line alone, so that it shows the same
   reference and nothing from the replies. On 200,000 holdings, each is compared with the pack's letter.
+- That if the evaluation's record begins with the pack's, a reminder has its first letter's bank, date
+  and reply address.
 - The printed number of reminders, and that `--remind` doesn't change the other three files.
 - That a second run gives the same files, and that the order of the holdings' rows doesn't change the
   sample.

@@ -31,6 +31,7 @@ pub fn text(audit: Audit, sources: Sources, walks: [Walk], overall: Totals, post
     Bank: {audit.bank}
     Holdings as at: {audit.as_of}
     Seed, as a JSON string: {json.quote(sources.seed)}
+    Reply address, as JSON strings: {audit.reply_to.map(line => json.quote(line)).join(", ")}
 
     SHA-256 of the holdings: {sources.holdings_hash}
     SHA-256 of the mailing instructions: {sources.mailing_hash}

@@ -8,6 +8,7 @@ const expected = """
   Bank: Bank & Cie
   Holdings as at: 2026-06-30
   Seed, as a JSON string: "1"
+  Reply address, as JSON strings: "Audit AG", "3001 Bern"
 
   SHA-256 of the holdings: aaaa
   SHA-256 of the mailing instructions: bbbb

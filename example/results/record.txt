@@ -3,6 +3,7 @@ Record of the selection
 Bank: Example Private Bank
 Holdings as at: 2026-12-31
 Seed, as a JSON string: "2026-year-end"
+Reply address, as JSON strings: "Example Audit AG", "8010 Zürich"
 
 SHA-256 of the holdings: 40cfbee52dce176577b3fc480dfed621d0e016d17d6217fba8ca60d4fe69c744
 SHA-256 of the mailing instructions: 43e81eee86e41d04437c5258ba050541679dca978d91b7d8c110e16447301616
