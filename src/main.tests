@@ -1264,3 +1264,40 @@ test "any reply address can be read back from the record, in order and as typed"
         == letterhead.reply_to.map(pieces => typed_text(pieces))
   })
 }
+
+// The lines of a letter's recipient, and those of its reply address.
+fn addresses_in(path: Str) -> List<List<Text>> {
+  saved(path)
+    .split_text("</address>")
+    .filter_map(part => part.cut_text("<address").1)
+    .map(block => block.split_text("<div>")[1..].map(line => Text(line.trim_suffix("</div>"))))
+}
+
+test "a joint name, an address split by CR and a --reply-to each keep their lines" with scenarios {
+  with_tool(() => {
+    write_file(
+      "holdings",
+      "client_id,holding_id,category,description,value_chf\nA,a1,Cash,Konto,100",
+    )
+    write_file(
+      "mailing",
+      "client_id,name,address,language,mail\n"
+        + "A,\"Anna Muster\r\n\r\nPeter Muster\",\"Seestrasse 12\r8002 Zürich\",de,send\n",
+    )
+    write_file("plan", "category,interval,negative_interval,zero_every\nCash,100,,none\n")
+    reply_to = "--reply-to 'Example Audit AG\nPostfach' --reply-to '8010 Zürich'"
+    expect run_command(
+      "{inputs_and_date} --seed 2026-year-end --bank Testbank {reply_to} --out pack"
+    )
+      == CommandResult {
+        stdout: "Sampled 1 of 1 holdings, CHF 100.00 of 100.00.\n"
+          + "Letters: 1. No-mail clients to follow up: 0.\n",
+      }
+
+    expect addresses_in("pack/letters/L0001.html") == [
+      ["Anna Muster", "Peter Muster", "Seestrasse 12", "8002 Zürich"],
+      ["Example Audit AG", "Postfach", "8010 Zürich"],
+    ]
+    expect saved("pack/record.txt").contains(": \"Example Audit AG\\nPostfach\", \"8010 Zürich\"\n")
+  })
+}
