@@ -2,6 +2,7 @@
 import csv
 import json
 import shlex
+import unicode
 import unix
 import server/scenarios {
   CommandResult, check_all_or_nothing, check_concurrent, read_file, run_command, write_file,
@@ -1299,5 +1300,56 @@ test "a joint name, an address split by CR and a --reply-to each keep their line
       ["Example Audit AG", "Postfach", "8010 Zürich"],
     ]
     expect saved("pack/record.txt").contains(": \"Example Audit AG\\nPostfach\", \"8010 Zürich\"\n")
+  })
+}
+
+table LineBreak | text: Str {
+  lf            | "\n"
+  cr            | "\r"
+  cr_lf         | "\r\n"
+}
+
+table LineKind | text: Str {
+  written      | "Weg 1"
+  empty        | ""
+  spaces       | " \t"
+  unseen       | "\u{a0}\u{200b}"
+}
+
+data FurtherLine { line_break: LineBreak, kind: LineKind }
+type FurtherLines = List<FurtherLine> where it.size <= 4
+
+// A text that begins with `first`, and the lines that a reader should see of it.
+fn multiline(first: Str, further: [FurtherLine]) -> (Text, List<Text>) {
+  var typed = Text(first), seen: List<Text> = [first]
+  for line in further {
+    typed.add(line.line_break.text + line.kind.text)
+    if line.kind is :written { seen.push(line.kind.text) }
+  }
+
+  (typed, seen)
+}
+
+test "any line break starts a line of either address, and blank lines are left out" (
+  further: [FurtherLines; 3],
+) with scenarios {
+  (name, name_lines) = multiline("Ann", further[0])
+  (address, address_lines) = multiline("Postfach", further[1])
+  (reply_to, reply_lines) = multiline("Audit AG", further[2])
+  with_tool(() => {
+    write_file(
+      "mailing",
+      mailing_file.replace("Ann Roth,\"Seeweg 1\n8001 Zürich\"", "\"{name}\",\"{address}\""),
+    )
+    options = "{command} --reply-to '{reply_to}' --seed 1"
+    expect run_command("{options} --out pack").exit_code == 0
+    expect run_command("{options} --replies pack/selection.csv --remind --out results").exit_code
+      == 0
+    given_first: List<Text> = ["Auditors", "Bern"]
+    for page in ["pack/letters/L0001.html", "results/reminders/L0001.html"] {
+      expect addresses_in(page) == [name_lines + address_lines, given_first + reply_lines]
+    }
+
+    expect cells("pack/checklist.csv", ["name"]) == [unicode.trim(name)]
   })
 }
