@@ -55,6 +55,8 @@
   gives a pack with no letters.
 - Letters are numbered from L0001 and follow-ups from F0001, each in order of client id. A letter
   shows its reference and not the client's id, and has no date but the holdings' own.
+- The lists show a name with its line breaks, and an address with commas between its lines, however
+  they were split. A line break in a cell of a letter's table doesn't start a new line.
 - A letter's table begins with a heading row across its whole width, above the column names, which a
   browser repeats on each printed page. It reads as the line under the subject does, such as
   `Referenz L0002`, and has neither the client's name nor their id.

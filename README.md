@@ -45,6 +45,9 @@ in `1234.5` or `-1'234.50`.
 | | `negative_interval` | The step through the negative values. It's at most `interval`, which empty means too. `0.01` selects them all |
 | | `zero_every` | N selects every Nth holding of zero value, so `1` selects them all. Or `none` |
 
+In a name, an address or a `--reply-to`, each LF, CR or CR LF starts a new line of the letter, and
+blank lines are left out.
+
 A `no_mail` row whose id has no holdings is refused if it nearly matches the id of a `send` client who
 has some, whether or not they're selected. That check reads A to Z as a to z, and drops the invisible
 U+200B and U+FEFF. Ids are otherwise compared exactly. **Other slips in an id aren't noticed,** so with
@@ -199,6 +202,7 @@ that it's the draw you mailed, so compare the two records.
   plan and instructions, and for the totals to fit. On generated files of all three kinds, two stray
   quotes that join rows have to be refused, in whichever rows and column they are.
 - That the seed, the bank's name and the reply address reach the pack as they were typed.
+- That a name, an address and the reply address keep their lines in a letter, whatever splits them.
 - That each letter and reminder is saved, once and under its own name. It's proved only that the run
   makes a page for each one that's due, and no other.
 - What the letters, the lists and the record say. The example's pack is compared byte for byte. On

@@ -72,6 +72,7 @@ fn read_client(row: Row) -> Client {
   language = Language.from_name(if language_code.is_empty() { "en" } else { language_code })
     else fail row.mistake("language has to be de, fr, it or en, or empty for English")
   address = row.cell("address")
+    .replace("\r", "\n")
     .lines()
     .map(line => Text(unicode.trim(line)))
     .filter(line => not line.is_empty())

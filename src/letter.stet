@@ -9,6 +9,8 @@ import ./wording { Wording }
 // What all the letters have in common.
 pub data Audit { bank: Text, as_of: time.Date, reply_to: List<Text> }
 
+const line_breaks = ascii_set("\r\n")
+
 const style: Html = embed "letter_style.html"
 
 // The first request.
@@ -82,9 +84,15 @@ fn swiss_date(date: time.Date) -> Text {
   "{date.day.zero_pad(2)}.{date.month.zero_pad(2)}.{date.year}"
 }
 
-fn address_lines(lines: [Text]) -> List<Html> {
+// A part may have several lines of its own, as a joint account's name does.
+fn address_lines(parts: [Text]) -> List<Html> {
   var shown = List<Html>()
-  for line in lines { shown.push("<div>{line}</div>") }
+  for text in parts {
+    for line in text.split_in(line_breaks) {
+      if not line.is_blank() { shown.push("<div>{line}</div>") }
+    }
+  }
+
   shown
 }
 
