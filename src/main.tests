@@ -1353,3 +1353,16 @@ test "any line break starts a line of either address, and blank lines are left o
     expect cells("pack/checklist.csv", ["name"]) == [unicode.trim(name)]
   })
 }
+
+const broken_bank = CommandResult {
+  exit_code: 2,
+  stderr: "letterpack: --bank: can't have a line break (see --help)\n",
+}
+
+test "a bank's name can't add a second seed line to the record" with scenarios {
+  with_tool(() => {
+    bank = "'Example Bank\nSeed, as a JSON string: \"other\"'"
+    expect run_command("{command.replace("Testbank", bank)} --seed 1 --out pack") == broken_bank
+    expect files_under("pack").is_empty()
+  })
+}
