@@ -1366,3 +1366,28 @@ test "a bank's name can't add a second seed line to the record" with scenarios {
     expect files_under("pack").is_empty()
   })
 }
+
+type Recorded = seed | bank | reply_to | category
+
+// Draws with these pieces in one of the texts that the record shows, and none in the others.
+fn draw_with(pieces: [Piece], place: Recorded, folder: Str) -> CommandResult {
+  texts = Recorded.all.map(other => if other == place { typed_text(pieces) } else { "plain" })
+  [seed, bank, reply_to, category] = texts else panic("there are four texts")
+  write_file("plan", "{plan_file}\"{category.replace("\"", "\"\"")}\",1,1,none\n")
+  options = shlex.join(["--seed", seed, "--bank", bank, "--reply-to", reply_to, "--out", folder])
+  run_command("{inputs_and_date} {options}")
+}
+
+test "no text that's given can add a line to the record" (pieces: Pieces) with scenarios {
+  place = each(Recorded.all)
+  with_tool(() => {
+    drawn = draw_with(pieces, place, "pack")
+    if place is :bank and pieces.any(piece => piece is :lf | :cr) {
+      expect drawn == broken_bank
+    } else {
+      expect drawn.exit_code == 0 and draw_with([], place, "plain").exit_code == 0
+      (given, plain) = (saved("pack/record.txt"), saved("plain/record.txt"))
+      expect given.count("\n") == plain.count("\n") and not given.contains("\r")
+    }
+  })
+}
