@@ -48,6 +48,7 @@
 - Only the check for a `no_mail` row that nearly matches another id compares loosely. It needs the
   holdings, so a mistake in those is reported first. An evaluation makes that check too.
 - A seed, a bank's name or a reply address that's blank or isn't UTF-8 is refused.
+- A line break is LF, CR or CR LF. Other characters, such as U+2028, don't count as one.
 - An option that's given twice is refused, apart from --reply-to.
 - Amounts are never rounded. One with a comma, an exponent or more than two decimals is refused.
 - Holdings whose sizes add up to more than CHF 92'233'720'368'547'758.07 are refused.

@@ -46,7 +46,7 @@ in `1234.5` or `-1'234.50`.
 | | `zero_every` | N selects every Nth holding of zero value, so `1` selects them all. Or `none` |
 
 In a name, an address or a `--reply-to`, each LF, CR or CR LF starts a new line of the letter, and
-blank lines are left out.
+blank lines are left out. A line break in `--bank` exits with 2.
 
 A `no_mail` row whose id has no holdings is refused if it nearly matches the id of a `send` client who
 has some, whether or not they're selected. That check reads A to Z as a to z, and drops the invisible
@@ -201,7 +201,8 @@ that it's the draw you mailed, so compare the two records.
 - Reading the files, and refusing their mistakes. The draw relies on that for every holding to have a
   plan and instructions, and for the totals to fit. On generated files of all three kinds, two stray
   quotes that join rows have to be refused, in whichever rows and column they are.
-- That the seed, the bank's name and the reply address reach the pack as they were typed.
+- That the seed, the bank's name and the reply address reach the pack as they were typed, and that none
+  of them can add a line to the record.
 - That a name, an address and the reply address keep their lines in a letter, whatever splits them.
 - That each letter and reminder is saved, once and under its own name. It's proved only that the run
   makes a page for each one that's due, and no other.

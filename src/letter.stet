@@ -9,7 +9,7 @@ import ./wording { Wording }
 // What all the letters have in common.
 pub data Audit { bank: Text, as_of: time.Date, reply_to: List<Text> }
 
-const line_breaks = ascii_set("\r\n")
+pub const line_breaks = ascii_set("\r\n")
 
 const style: Html = embed "letter_style.html"
 

@@ -24,7 +24,7 @@ data Options {
   plan: cli.File,      // CSV: category, interval, negative_interval, zero_every
   seed: Words,         // any text; the same seed repeats the draw
   as_of: time.Date,    // the day on which the holdings were valued
-  bank: Words,         // the bank's name, which heads each letter
+  bank: BankName,      // the bank's name, which heads each letter
   reply_to: Address,   // a line of the auditors' address; give this once for each line
   replies: cli.File?,  // selection.csv with confirmed_chf filled in; evaluates the draw
   remind: Bool,        // with --replies, also writes a reminder to each client who owes an answer
@@ -46,6 +46,9 @@ Options is cli.Cli {
 // Bytes that aren't UTF-8 arrive escaped, and would be printed and hashed as other characters.
 type Words = Text
   where not it.is_blank(), "can't be blank", system.raw_name_bytes(it) == it.bytes, "isn't UTF-8"
+
+// The record shows this without quotes, so a second line could pass for one of the record's own.
+type BankName = Words where it.find_in(letter.line_breaks) is none, "can't have a line break"
 
 type Address = List<Words> where it.size > 0, "is needed"
 
