@@ -1,9 +1,7 @@
 # Notes
 
 ## Open questions about the spec
-- Is it right that a no-mail client with an open holding gets no reminder? The ticket asks for one
-  for "each client who still has an open holding", but rule 4 says that such a client gets no letter.
-  So they aren't reminded or counted in `Reminders:`, and results.csv shows their holding as open.
+None.
 
 ## Rules that must always hold
 1. Every holding at least as large as its category's interval is selected. A large overdraft counts
@@ -84,7 +82,8 @@
 - An evaluation is checked against the pack only through the references that the replies fill in.
   For the rest, auditors compare the two records.
 - `--remind` writes one reminder for each client who takes mail and has an open holding. An answer
-  for an extra doesn't settle that, and an unsampled holding with no answer isn't open.
+  for an extra doesn't settle that, and an unsampled holding with no answer isn't open. A no-mail
+  client is neither reminded nor counted in `Reminders:`.
 - A reminder is the client's first letter, under the same reference, with one more line. That's in
   bold between the address and the subject, in the client's language.
 - Reminders are part of their evaluation's folder, so they're saved with it or not at all. Their
