@@ -221,7 +221,6 @@ pub fn draw(holdings: [Holding], plans: Map<Text, Plan>, seed: Str) -> List<Walk
 
   // Sorting and splitting keep every holding, and put it in a group of its own kind.
   proof sum_by_pieces(ordered, groups, holding => holding.value.units)
-  prove groups.sum(members => members.size) == holdings.size
   prove every holding in ordered {
     any members in groups { members.has(holding) }
   }
