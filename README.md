@@ -194,8 +194,8 @@ Reading those files, putting the results into letters and sheets, and saving the
 - A reminder is assigned the same name, address, holdings and reference as its client's first letter.
   Given those, it reads the same whichever of the holdings were sampled.
 
-An evaluation and its reminders are proved against the draw that their own run repeats. Nothing checks
-that it's the draw you mailed, so compare the two records.
+An evaluation and its reminders are proved against the draw that their own run repeats. Only the
+replies' rows tie it to the draw you mailed, so compare the two records.
 
 **Only tested:**
 - Reading the files, and refusing their mistakes. The draw relies on that for every holding to have a
