@@ -7,41 +7,13 @@ import unix
 import server/scenarios {
   CommandResult, check_all_or_nothing, check_concurrent, read_file, run_command, write_file,
 }
+import ./end_to_end/harness {
+  cells, command, draw_from, evaluate_example, example, example_draw, example_drawn,
+  example_sampled, files_under, holdings_file, inputs_and_date, mailing_file, plan_file,
+  replies_header, saved, with_example, with_tool, write_inputs,
+}
 import ./fixtures { Owner, heading_rows, rows_of }
 import ./mailing
-
-const plan_file = "category,interval,negative_interval,zero_every\ncash,1000000,10,none\n"
-
-// Ann's first holding and Bo's overdraft are sure to be selected, and the rest all but sure not to.
-const holdings_file = """
-  client_id,holding_id,category,description,quantity,value_chf
-  ann,A1,cash,Savings account,,1'000'000.00
-  ann,A2,cash,Dollar account,USD 0.02,0.01
-  bo,B1,cash,Overdraft,,-10
-  cy,C1,cash,Closed account,,0
-  """
-
-const mailing_file = """
-  client_id,name,address,language,mail,note
-  ann,Ann Roth,"Seeweg 1
-  8001 Zürich",de,send,Prefers mornings
-  bo,Bo Keller,,,no_mail,Ask Mr Frei
-  cy,Cy Moret,Genève,fr,send,
-  """
-
-const inputs_and_date = "--holdings holdings --mailing mailing --plan plan --as-of 2026-12-31"
-const command = inputs_and_date + " --bank Testbank --reply-to Auditors --reply-to Bern"
-
-fn with_tool(scene: fn()) {
-  files: [(Str, [u8])] = [
-    ("holdings", holdings_file),
-    ("mailing", mailing_file),
-    ("plan", plan_file),
-  ]
-  scenarios.run(main, autostart: false, files: files, scene)
-}
-
-fn saved(path: Str) -> Text { read_file(path) else panic("{path} wasn't saved") }
 
 test "a draw is saved and summed up" with scenarios {
   with_tool(() => {
@@ -82,21 +54,10 @@ test "only a selected client who takes mail gets a letter" with scenarios {
   })
 }
 
-// Runs the command on these rows, with a plan that selects every holding of CHF 100 or more.
-fn run_on(holdings: [Text], clients: [Text]) -> CommandResult {
-  write_file(
-    "holdings",
-    "client_id,holding_id,category,description,value_chf\n{holdings.join("\n")}",
-  )
-  write_file("mailing", "client_id,name,address,language,mail\n{clients.join("\n")}")
-  write_file("plan", "category,interval,negative_interval,zero_every\nCash,100,,none\n")
-  run_command("{command} --seed year-end --out pack")
-}
-
 test "a long letter has its reference above the column names that head each page" with scenarios {
   with_tool(() => {
     holdings = List.filled_by(60, at => "A,H{(at + 1).zero_pad(2)},Cash,Konto {at + 1},100")
-    expect run_on(holdings, ["A,Anna Muster,Seestrasse 12,de,send"]) == CommandResult {
+    expect draw_from(holdings, ["A,Anna Muster,Seestrasse 12,de,send"]) == CommandResult {
       stdout: "Sampled 60 of 60 holdings, CHF 6'000.00 of 6'000.00.\n"
         + "Letters: 1. No-mail clients to follow up: 0.\n",
     }
@@ -125,7 +86,7 @@ test "each letter's table is headed by its own reference, in its language" with 
       "C,Giulia Esempio,Via Nassa 9,it,send",
       "D,Jane Example,1 Example Square,,send",
     ]
-    expect run_on(holdings, clients) == CommandResult {
+    expect draw_from(holdings, clients) == CommandResult {
       stdout: "Sampled 4 of 4 holdings, CHF 200.00 of 200.00.\n"
         + "Letters: 4. No-mail clients to follow up: 0.\n",
     }
@@ -160,7 +121,7 @@ test "letters and follow-ups are each numbered by client id, alike in every list
       "B,Client B,Weg 2,en,send",
       "A,Client A,,en,no_mail",
     ]
-    expect run_on(holdings, clients) == CommandResult {
+    expect draw_from(holdings, clients) == CommandResult {
       stdout: "Sampled 6 of 7 holdings, CHF 1'850.00 of 1'850.00.\n"
         + "Letters: 2. No-mail clients to follow up: 3.\n",
     }
@@ -206,23 +167,14 @@ test "the record has the seed, the plan, the starts and the totals" with scenari
   })
 }
 
-const example = embed "../example/"
-
 // This holds the wording, the style and the column headings still. After changing one on purpose,
 // write example/pack and example/results again as README.md shows, and read the diff.
 test "the example gives the pack and the results that are kept with it" with scenarios {
-  with_tool(() => {
-    for (name, contents) in example {
-      if not name.contains("/") { write_file(name.trim_suffix(".csv"), contents) }
-    }
-
+  with_example(() => {
     arguments = "--holdings holdings --mailing mailing --plan plan --seed 2026-year-end "
       + `--as-of 2026-12-31 --bank "Example Private Bank" `
       + `--reply-to "Example Audit AG" --reply-to "8010 Zürich"`
-    expect run_command("{arguments} --out pack") == CommandResult {
-      stdout: "Sampled 7 of 14 holdings, CHF 2'489'682.50 of 3'574'535.10.\n"
-        + "Letters: 4. No-mail clients to follow up: 1.\n",
-    }
+    expect run_command("{arguments} --out pack") == CommandResult { stdout: example_drawn }
 
     expect run_command("{arguments} --replies replies --out results").exit_code == 0
     for (name, contents) in example {
@@ -282,7 +234,7 @@ test "a mistake in the plan or the instructions names that file" with scenarios 
 test "an honest cell that looks like two rows is read once its lines are joined" with scenarios {
   with_tool(() => {
     clients: List<Text> = ["A,Anna Muster,Seestrasse 12,de,send"]
-    expect run_on(["A,a1,Cash,\"Gold bars, fine\nnos. 1, 2, 3, 4\",500"], clients)
+    expect draw_from(["A,a1,Cash,\"Gold bars, fine\nnos. 1, 2, 3, 4\",500"], clients)
       == CommandResult {
         exit_code: 1,
         stderr: "letterpack: holdings: line 2: a cell seems to contain other rows, "
@@ -290,10 +242,11 @@ test "an honest cell that looks like two rows is read once its lines are joined"
       }
 
     expect files_under("pack").is_empty()
-    expect run_on([`A,a1,Cash,"Gold bars, fine, nos. 1, 2, 3, 4",500`], clients) == CommandResult {
-      stdout: "Sampled 1 of 1 holdings, CHF 500.00 of 500.00.\n"
-        + "Letters: 1. No-mail clients to follow up: 0.\n",
-    }
+    expect draw_from([`A,a1,Cash,"Gold bars, fine, nos. 1, 2, 3, 4",500`], clients)
+      == CommandResult {
+        stdout: "Sampled 1 of 1 holdings, CHF 500.00 of 500.00.\n"
+          + "Letters: 1. No-mail clients to follow up: 0.\n",
+      }
 
     expect saved("pack/letters/L0001.html").contains("<td>Gold bars, fine, nos. 1, 2, 3, 4</td>")
   })
@@ -303,7 +256,7 @@ test "an address with many commas needn't have its lines joined" with scenarios 
   with_tool(() => {
     (street, town) = ("Flat 4, Tower 2, 18 Example Road", "Wan Chai, Hong Kong, China")
     client = "A,Jane Example,\"{street}\n{town}\",en,send"
-    expect run_on(["A,a1,Cash,Account,500"], [client]) == CommandResult {
+    expect draw_from(["A,a1,Cash,Account,500"], [client]) == CommandResult {
       stdout: "Sampled 1 of 1 holdings, CHF 500.00 of 500.00.\n"
         + "Letters: 1. No-mail clients to follow up: 0.\n",
     }
@@ -444,15 +397,6 @@ test "Ctrl-C leaves no client data behind" with scenarios {
 
 type Ticks = Int where 0 <= it <= 100
 
-fn files_under(folder: Str) -> Map<Text, List<u8>> {
-  var found = Map<Text, List<u8>>()
-  for path, contents in scenarios.main_host().edit_disk(disk => disk.files) {
-    if path.cut_text("{folder}/").1 is some(name) { found[name] = contents }
-  }
-
-  found
-}
-
 test "whenever a run is asked to stop, it leaves the whole pack or nothing" (ticks: Ticks)
     with scenarios {
   signal: unix.SignalKind = each(:int, :term, :hup)
@@ -480,41 +424,16 @@ test "two draws into one folder are never mixed" with scenarios {
   )
 }
 
-const example_draw = "{command} --seed 2026-year-end"
-
-fn with_example(scene: fn()) {
-  with_tool(() => {
-    for (name, contents) in example {
-      if not name.contains("/") { write_file(name.trim_suffix(".csv"), contents) }
-    }
-
-    scene()
-  })
-}
-
-// These columns of each of a saved sheet's rows.
-fn cells(path: Str, columns: [Str]) -> List<Text> {
-  var reader = csv.named_reader(saved(path), ';'), rows = List<Text>()
-  while reader.next() {
-    rows.push(columns.map(name => Text(reader.get(name) else panic("no column {name}"))).join(";"))
-  }
-
-  rows
-}
-
 const limits: [Str] = ["category", "too_high_upper_limit_chf", "too_low_upper_limit_chf"]
 const differences: [Str] = ["holding_id", "status", "difference_chf", "projected_chf"]
 
 test "an untouched selection.csv leaves every holding open, and the pack as it is" with scenarios {
   with_example(() => {
-    expect run_command("{example_draw} --out pack") == CommandResult {
-      stdout: "Sampled 7 of 14 holdings, CHF 2'489'682.50 of 3'574'535.10.\n"
-        + "Letters: 4. No-mail clients to follow up: 1.\n",
-    }
+    expect run_command("{example_draw} --out pack") == CommandResult { stdout: example_drawn }
 
     pack_files = files_under("pack")
     expect run_command("{example_draw} --replies pack/selection.csv --out first") == CommandResult {
-      stdout: "Sampled 7 of 14 holdings, CHF 2'489'682.50 of 3'574'535.10.\n"
+      stdout: example_sampled
         + "Agreed: 0. Different: 0. Open: 7. Extra: 0.\n"
         + "Books too high: found CHF 0.00, projected 0.00, upper limit not yet known.\n"
         + "Books too low: found CHF 0.00, projected 0.00, upper limit not yet known.\n",
@@ -549,7 +468,7 @@ test "replies to letters and follow-ups are projected, and give upper limits" wi
         """,
     )
     expect run_command("{example_draw} --replies replies --out second") == CommandResult {
-      stdout: "Sampled 7 of 14 holdings, CHF 2'489'682.50 of 3'574'535.10.\n"
+      stdout: example_sampled
         + "Agreed: 2. Different: 5. Open: 0. Extra: 1.\n"
         + "Books too high: found CHF 18'866.50, projected 36'489.10, upper limit 3'058'980.93.\n"
         + "Books too low: found CHF 163.00, projected 188.00, upper limit 3'000'225.50.\n",
@@ -593,7 +512,7 @@ test "an open holding withholds the limits of its category and the whole" with s
         """,
     )
     expect run_command("{example_draw} --replies replies --out results") == CommandResult {
-      stdout: "Sampled 7 of 14 holdings, CHF 2'489'682.50 of 3'574'535.10.\n"
+      stdout: example_sampled
         + "Agreed: 5. Different: 1. Open: 1. Extra: 1.\n"
         + "Books too high: found CHF 412'366.50, projected 1'000'000.00, upper limit not yet known.\n"
         + "Books too low: found CHF 0.00, projected 0.00, upper limit not yet known.\n",
@@ -609,26 +528,14 @@ test "an open holding withholds the limits of its category and the whole" with s
 
 test "the whole's limit ranks the differences of all categories together" with scenarios {
   with_tool(() => {
-    holdings = List.filled_by(8, at => "K{at + 1},b{at + 1},Bonds,Position,150000000.00\n")
-      + List.filled_by(8, at => "K{at + 1},l{at + 1},Loans,Position,-30000000.00\n")
+    holdings = List.filled_by(8, at => "K{at + 1},b{at + 1},Bonds,Position,150000000.00")
+      + List.filled_by(8, at => "K{at + 1},l{at + 1},Loans,Position,-30000000.00")
     clients = List.filled_by(8, at => {
       mail = if at == 2 { "no_mail" } else { "send" }
-      "K{at + 1},Client {at + 1},Weg {at + 1},de,{mail}\n"
+      "K{at + 1},Client {at + 1},Weg {at + 1},de,{mail}"
     })
 
-    write_file(
-      "holdings",
-      "client_id,holding_id,category,description,value_chf\n{holdings.join("")}",
-    )
-    write_file("mailing", "client_id,name,address,language,mail\n{clients.join("")}")
-    write_file(
-      "plan",
-      """
-        category,interval,negative_interval,zero_every
-        Bonds,200000000,,none
-        Loans,900000000,80000000,none
-        """,
-    )
+    write_inputs(holdings, clients, ["Bonds,200000000,,none", "Loans,900000000,80000000,none"])
     write_file(
       "replies",
       """
@@ -659,29 +566,10 @@ test "the whole's limit ranks the differences of all categories together" with s
 
 test "the holdings 007 and 7 are told apart, and their differences don't offset" with scenarios {
   with_tool(() => {
-    write_file(
-      "holdings",
-      """
-        client_id,holding_id,category,description,value_chf
-        A,007,Cash,Account,900.00
-        A,7,Cash,Account,1100.00
-        B,z,Cash,Account,0.00
-        """,
-    )
-    write_file(
-      "mailing",
-      """
-        client_id,name,address,language,mail
-        A,Anna Muster,Weg 1,de,send
-        B,Sample Trust,,en,no_mail
-        """,
-    )
-    write_file(
-      "plan",
-      """
-        category,interval,negative_interval,zero_every
-        Cash,1000,,1
-        """,
+    write_inputs(
+      ["A,007,Cash,Account,900.00", "A,7,Cash,Account,1100.00", "B,z,Cash,Account,0.00"],
+      ["A,Anna Muster,Weg 1,de,send", "B,Sample Trust,,en,no_mail"],
+      ["Cash,1000,,1"],
     )
     write_file(
       "replies",
@@ -705,8 +593,6 @@ test "the holdings 007 and 7 are told apart, and their differences don't offset"
   })
 }
 
-const replies_header = "client_id,holding_id,value_chf,confirmed_chf\n"
-
 test "a mistake in the replies gives its line but no name or amount, and nothing is saved"
     with scenarios {
   (rows, message) = each(
@@ -721,8 +607,7 @@ test "a mistake in the replies gives its line but no name or amount, and nothing
     ),
   )
   with_example(() => {
-    write_file("replies", "{replies_header}C1001,1001-20,1246000.00,1246000.00\n{rows}\n")
-    expect run_command("{example_draw} --replies replies --out results")
+    expect evaluate_example("C1001,1001-20,1246000.00,1246000.00\n{rows}\n", "--out results")
       == CommandResult { exit_code: 1, stderr: "letterpack: replies: {message}\n" }
     expect files_under("results").is_empty()
   })
@@ -776,12 +661,6 @@ test "an evaluation and a draw into one folder are never mixed" with scenarios {
   })
 }
 
-// Evaluates these rows as the replies to the example's draw.
-fn evaluate_example(rows: Str, options: Str) -> CommandResult {
-  write_file("replies", replies_header + rows)
-  run_command("{example_draw} --replies replies {options}")
-}
-
 fn reminders_in(folder: Str) -> List<Text> { files_under("{folder}/reminders").keys().sorted() }
 
 // Only the no-mail client has answered.
@@ -813,7 +692,7 @@ test "each reminder differs from the pack's letter by one line, in its language"
     expect run_command("{example_draw} --out pack").exit_code == 0
     pack_files = files_under("pack")
     expect evaluate_example(early_replies, "--remind --out early") == CommandResult {
-      stdout: "Sampled 7 of 14 holdings, CHF 2'489'682.50 of 3'574'535.10.\n"
+      stdout: example_sampled
         + "Agreed: 2. Different: 0. Open: 5. Extra: 0.\n"
         + "Books too high: found CHF 0.00, projected 0.00, upper limit not yet known.\n"
         + "Books too low: found CHF 0.00, projected 0.00, upper limit not yet known.\n"
@@ -839,7 +718,7 @@ test "later replies leave fewer reminders, which keep their names and their byte
   with_example(() => {
     expect evaluate_example(early_replies, "--remind --out early").exit_code == 0
     expect evaluate_example(later_replies, "--remind --out later") == CommandResult {
-      stdout: "Sampled 7 of 14 holdings, CHF 2'489'682.50 of 3'574'535.10.\n"
+      stdout: example_sampled
         + "Agreed: 4. Different: 1. Open: 2. Extra: 1.\n"
         + "Books too high: found CHF 6'000.00, projected 6'000.00, upper limit not yet known.\n"
         + "Books too low: found CHF 0.00, projected 0.00, upper limit not yet known.\n"
@@ -876,7 +755,7 @@ test "once everyone has answered, there's no reminders folder" with scenarios {
     """
   with_example(() => {
     expect evaluate_example(rows, "--remind --out results") == CommandResult {
-      stdout: "Sampled 7 of 14 holdings, CHF 2'489'682.50 of 3'574'535.10.\n"
+      stdout: example_sampled
         + "Agreed: 5. Different: 2. Open: 0. Extra: 0.\n"
         + "Books too high: found CHF 6'000.00, projected 6'000.00, upper limit 3'006'000.00.\n"
         + "Books too low: found CHF 1'338.00, projected 1'338.00, upper limit 3'001'338.00.\n"
@@ -984,7 +863,7 @@ test "a street that's corrected after the draw moves no reference" with scenario
     write_file("mailing", saved("mailing").replace("Seestrasse 12", "Seestrasse 21"))
     write_file("replies", referenced_replies)
     expect run_command("{example_draw} --replies replies --remind --out results") == CommandResult {
-      stdout: "Sampled 7 of 14 holdings, CHF 2'489'682.50 of 3'574'535.10.\n"
+      stdout: example_sampled
         + "Agreed: 3. Different: 1. Open: 3. Extra: 2.\n"
         + "Books too high: found CHF 500.00, projected 500.00, upper limit not yet known.\n"
         + "Books too low: found CHF 0.00, projected 0.00, upper limit not yet known.\n"
@@ -1017,11 +896,7 @@ fn references_drawn(owners: [Owner], no_mail: [Owner], folder: Str) -> Map<Text,
     owner => "{owner.name},Name,Street,en,{if no_mail.has(owner) { "no_mail" } else { "send" }}"
   )
 
-  write_file(
-    "holdings",
-    "client_id,holding_id,category,description,value_chf\n{holdings.join("\n")}",
-  )
-  write_file("mailing", "client_id,name,address,language,mail\n{clients.join("\n")}")
+  write_inputs(holdings, clients, ["cash,1000000,10,none"])
   expect run_command("{command} --seed 1 --out {folder}").exit_code == 0
   Map.of(csv.rows(saved("{folder}/selection.csv"), ';')[1..], row => (row[1], row[0]))
 }
@@ -1103,7 +978,7 @@ test "other ids that differ only in case are different clients" with scenarios {
       "Z,Former Client,Weg 1,de,send",
       "z,Other Former Client,,de,no_mail",
     ]
-    expect run_on(holdings, clients) == CommandResult {
+    expect draw_from(holdings, clients) == CommandResult {
       stdout: "Sampled 2 of 3 holdings, CHF 300.00 of 300.00.\n"
         + "Letters: 1. No-mail clients to follow up: 1.\n",
     }
@@ -1158,7 +1033,7 @@ test "a run is refused just if a no_mail row could be meant for a client who tak
   )
 
   with_tool(() => {
-    ran = run_on(holdings, rows.map(row => "{row.spelling.id()},Name,Street,en,{row.mail.name}"))
+    ran = draw_from(holdings, rows.map(row => "{row.spelling.id()},Name,Street,en,{row.mail.name}"))
     if first_missed is some(at) {
       expect ran == near_miss_on(line: at + 2)
       expect files_under("pack").is_empty()
@@ -1276,16 +1151,8 @@ fn addresses_in(path: Str) -> List<List<Text>> {
 
 test "a joint name, an address split by CR and a --reply-to each keep their lines" with scenarios {
   with_tool(() => {
-    write_file(
-      "holdings",
-      "client_id,holding_id,category,description,value_chf\nA,a1,Cash,Konto,100",
-    )
-    write_file(
-      "mailing",
-      "client_id,name,address,language,mail\n"
-        + "A,\"Anna Muster\r\n\r\nPeter Muster\",\"Seestrasse 12\r8002 Zürich\",de,send\n",
-    )
-    write_file("plan", "category,interval,negative_interval,zero_every\nCash,100,,none\n")
+    client = "A,\"Anna Muster\r\n\r\nPeter Muster\",\"Seestrasse 12\r8002 Zürich\",de,send"
+    write_inputs(["A,a1,Cash,Konto,100"], [client])
     reply_to = "--reply-to 'Example Audit AG\nPostfach' --reply-to '8010 Zürich'"
     expect run_command(
       "{inputs_and_date} --seed 2026-year-end --bank Testbank {reply_to} --out pack"
