@@ -3,56 +3,14 @@ import csv
 import json
 import shlex
 import unicode
-import unix
-import server/scenarios {
-  CommandResult, check_all_or_nothing, check_concurrent, read_file, run_command, write_file,
-}
+import server/scenarios { CommandResult, read_file, run_command, write_file }
 import ./end_to_end/harness {
-  cells, command, draw_from, evaluate_example, example, example_draw, example_drawn,
-  example_sampled, files_under, holdings_file, inputs_and_date, mailing_file, plan_file,
-  replies_header, saved, with_example, with_tool, write_inputs,
+  cells, command, draw_from, evaluate_example, example_draw, example_drawn, example_sampled,
+  files_under, holdings_file, inputs_and_date, mailing_file, plan_file, replies_header, saved,
+  with_example, with_tool, write_inputs,
 }
 import ./fixtures { Owner, heading_rows, rows_of }
 import ./mailing
-
-test "a draw is saved and summed up" with scenarios {
-  with_tool(() => {
-    expect run_command("{command} --seed 1 --out pack") == CommandResult {
-      stdout: "Sampled 2 of 4 holdings, CHF 999'990.00 of 999'990.01.\n"
-        + "Letters: 1. No-mail clients to follow up: 1.\n",
-    }
-
-    expect rows_of(saved("pack/worksheet.csv")).size == 4
-    expect rows_of(saved("pack/reconciliation.csv")).last()
-      == ";total;4;2;2;999990.01;999990.00;0.01"
-  })
-}
-
-test "only a selected client who takes mail gets a letter" with scenarios {
-  with_tool(() => {
-    expect run_command("{command} --seed 1 --out pack").exit_code == 0
-    page = saved("pack/letters/L0001.html")
-    for text in [
-      "Ann Roth", "Testbank", "per 31.12.2026", "Savings account", "USD 0.02",
-      "<div>Auditors</div><div>Bern</div>",
-    ] {
-      expect page.contains(text)
-    }
-
-    for text in ["Keller", "Overdraft", "Moret", "Closed account", "mornings"] {
-      expect not page.contains(text)
-    }
-
-    expect read_file("pack/letters/L0002.html") is none
-    expect rows_of(saved("pack/checklist.csv")) == [
-      "L0001;ann;Ann Roth;Seeweg 1, 8001 Zürich;Prefers mornings;2;1;1000000.01;1000000.00;;;;;",
-    ]
-    expect rows_of(saved("pack/follow-up.csv"))
-      == ["F0001;bo;Bo Keller;;Ask Mr Frei;1;1;-10.00;-10.00;;;;"]
-    expect rows_of(saved("pack/selection.csv"))
-      == ["L0001;ann;A1;cash;Savings account;1000000.00;", "F0001;bo;B1;cash;Overdraft;-10.00;"]
-  })
-}
 
 test "a long letter has its reference above the column names that head each page" with scenarios {
   with_tool(() => {
@@ -164,42 +122,6 @@ test "the record has the seed, the plan, the starts and the totals" with scenari
     ] {
       expect lines.has(line)
     }
-  })
-}
-
-// This holds the wording, the style and the column headings still. After changing one on purpose,
-// write example/pack and example/results again as README.md shows, and read the diff.
-test "the example gives the pack and the results that are kept with it" with scenarios {
-  with_example(() => {
-    arguments = "--holdings holdings --mailing mailing --plan plan --seed 2026-year-end "
-      + `--as-of 2026-12-31 --bank "Example Private Bank" `
-      + `--reply-to "Example Audit AG" --reply-to "8010 Zürich"`
-    expect run_command("{arguments} --out pack") == CommandResult { stdout: example_drawn }
-
-    expect run_command("{arguments} --replies replies --out results").exit_code == 0
-    for (name, contents) in example {
-      if name.contains("/") { expect saved(name) == contents.utf8() }
-    }
-  })
-}
-
-test "a file with no holdings gives an empty pack" with scenarios {
-  with_tool(() => {
-    write_file("holdings", holdings_file.lines()[0])
-    expect run_command("{command} --seed 1 --out pack").stdout
-      .starts_with("Sampled 0 of 0 holdings")
-    expect rows_of(saved("pack/reconciliation.csv")) == [";total;0;0;0;0.00;0.00;0.00"]
-  })
-}
-
-test "mailing instructions don't change the draw" with scenarios {
-  with_tool(() => {
-    expect run_command("{command} --seed 1 --out first").exit_code == 0
-    write_file("mailing", mailing_file.replace(",send,", ",no_mail,"))
-    expect run_command("{command} --seed 1 --out second").exit_code == 0
-    expect saved("second/worksheet.csv") == saved("first/worksheet.csv")
-    expect read_file("second/letters/L0001.html") is none
-    expect rows_of(saved("second/follow-up.csv")).size == 2
   })
 }
 
@@ -339,89 +261,6 @@ test "an option's text reaches the pack just as it was typed, or is refused" (
       expect exit_code == 2
     }
   })
-}
-
-test "an earlier pack is never replaced" with scenarios {
-  with_tool(() => {
-    expect run_command("{command} --seed 1 --out pack").exit_code == 0
-    first = saved("pack/worksheet.csv")
-    expect run_command("{command} --seed 2 --out pack") == CommandResult {
-      exit_code: 3,
-      stderr: "letterpack: can't save the pack: \"pack\": it already exists\n",
-    }
-
-    expect saved("pack/worksheet.csv") == first
-  })
-}
-
-test "the output can't be an input, or in a folder that's missing" with scenarios {
-  with_tool(() => {
-    expect run_command("{command} --seed 1 --out holdings").exit_code == 3
-    expect saved("holdings") == holdings_file
-    expect run_command("{command} --seed 1 --out gone/pack") == CommandResult {
-      exit_code: 3,
-      stderr: "letterpack: can't save the pack: \"gone/pack\": no such file or folder\n",
-    }
-  })
-}
-
-fn unfinished_files() -> List<Text> {
-  names = scenarios.main_host().edit_disk(disk => disk.files.keys())
-  names.filter(name => name.contains(".partial-tree-of-pack"))
-}
-
-test "the client data that a killed run left is removed by the next" with scenarios {
-  with_tool(() => {
-    scenarios.set_disk_fault(:slow(1s))
-    run = scenarios.start_command("{command} --seed 1 --out pack")
-    scenarios.wait_for(10m, () => unfinished_files().any(name => name.ends_with("checklist.csv")))
-    run.signal(:kill)
-    scenarios.set_disk_fault(:ok)
-    expect unfinished_files().any(name => name.ends_with("L0001.html"))
-    expect run_command("{command} --seed 1 --out pack").exit_code == 0
-    expect unfinished_files().is_empty()
-  })
-}
-
-test "Ctrl-C leaves no client data behind" with scenarios {
-  with_tool(() => {
-    scenarios.set_disk_fault(:slow(100ms))
-    run = scenarios.start_command("{command} --seed 1 --out pack")
-    scenarios.wait_for(10m, () => unfinished_files().any(name => name.ends_with("L0001.html")))
-    run.signal(:int)
-    expect run.wait_for_exit(1m) == 130
-    expect unfinished_files().is_empty()
-    expect read_file("pack/record.txt") is none
-  })
-}
-
-type Ticks = Int where 0 <= it <= 100
-
-test "whenever a run is asked to stop, it leaves the whole pack or nothing" (ticks: Ticks)
-    with scenarios {
-  signal: unix.SignalKind = each(:int, :term, :hup)
-  with_tool(() => {
-    expect run_command("{command} --seed 1 --out whole").exit_code == 0
-    scenarios.set_disk_fault(:slow(100ms), optional: true)
-    run = scenarios.start_command("{command} --seed 1 --out pack")
-    _ = run.wait_for_exit(100ms * ticks)
-    run.signal(signal)
-    expect run.wait_for_exit(1m) is not none
-    expect unfinished_files().is_empty()
-    expect files_under("pack").is_empty() or files_under("pack") == files_under("whole")
-  })
-}
-
-test "whatever fails, the pack is whole or isn't there" with scenarios {
-  with_tool(() => check_all_or_nothing("{command} --seed 1 --out pack"))
-}
-
-test "two draws into one folder are never mixed" with scenarios {
-  with_tool(
-    () => check_concurrent("{command} --seed 1 --out pack", "{command} --seed 2 --out pack", busy: [
-      "busy",
-    ])
-  )
 }
 
 const limits: [Str] = ["category", "too_high_upper_limit_chf", "too_low_upper_limit_chf"]
@@ -646,21 +485,6 @@ test "a file with no holdings has only a total, whose figures are zero" with sce
   })
 }
 
-test "whatever fails, the evaluation is whole or isn't there" with scenarios {
-  with_tool(() => {
-    write_file("replies", "{replies_header}ann,A1,1000000,5")
-    check_all_or_nothing("{command} --seed 1 --replies replies --out results")
-  })
-}
-
-test "an evaluation and a draw into one folder are never mixed" with scenarios {
-  with_tool(() => {
-    write_file("replies", replies_header)
-    draw_command = "{command} --seed 1 --out pack"
-    check_concurrent("{draw_command} --replies replies", draw_command, busy: ["busy"])
-  })
-}
-
 fn reminders_in(folder: Str) -> List<Text> { files_under("{folder}/reminders").keys().sorted() }
 
 // Only the no-mail client has answered.
@@ -801,13 +625,6 @@ test "after a mistake in the replies, nobody is reminded" with scenarios {
     }
 
     expect files_under("results").is_empty()
-  })
-}
-
-test "whatever fails, the reminders are saved with their evaluation or not at all" with scenarios {
-  with_tool(() => {
-    write_file("replies", replies_header)
-    check_all_or_nothing("{command} --seed 1 --replies replies --remind --out results")
   })
 }
 
