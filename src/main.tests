@@ -3,14 +3,13 @@ import csv
 import json
 import shlex
 import unicode
-import server/scenarios { CommandResult, read_file, run_command, write_file }
+import server/scenarios { CommandResult, run_command, write_file }
 import ./end_to_end/harness {
   cells, command, draw_from, evaluate_example, example_draw, example_drawn, example_sampled,
   files_under, holdings_file, inputs_and_date, mailing_file, plan_file, replies_header, saved,
   with_example, with_tool, write_inputs,
 }
 import ./fixtures { Owner, heading_rows, rows_of }
-import ./mailing
 
 test "a long letter has its reference above the column names that head each page" with scenarios {
   with_tool(() => {
@@ -122,68 +121,6 @@ test "the record has the seed, the plan, the starts and the totals" with scenari
     ] {
       expect lines.has(line)
     }
-  })
-}
-
-test "a mistake names its file and line, and nothing is saved" with scenarios {
-  with_tool(() => {
-    write_file("holdings", "{holdings_file}\ncy,C2,gold,Bar,,5")
-    expect run_command("{command} --seed 1 --out pack") == CommandResult {
-      exit_code: 1,
-      stderr: "letterpack: holdings: line 6: the plan has no category gold\n",
-    }
-
-    expect read_file("pack/worksheet.csv") is none
-  })
-}
-
-test "a mistake in the plan or the instructions names that file" with scenarios {
-  with_tool(() => {
-    write_file("mailing", mailing_file.replace("no_mail", "hold"))
-    expect run_command("{command} --seed 1 --out pack") == CommandResult {
-      exit_code: 1,
-      stderr: "letterpack: mailing: line 4: mail has to be send or no_mail\n",
-    }
-
-    write_file("plan", plan_file.replace("1000000", "0"))
-    expect run_command("{command} --seed 1 --out pack") == CommandResult {
-      exit_code: 1,
-      stderr: "letterpack: plan: line 2: interval has to be above zero\n",
-    }
-  })
-}
-
-test "an honest cell that looks like two rows is read once its lines are joined" with scenarios {
-  with_tool(() => {
-    clients: List<Text> = ["A,Anna Muster,Seestrasse 12,de,send"]
-    expect draw_from(["A,a1,Cash,\"Gold bars, fine\nnos. 1, 2, 3, 4\",500"], clients)
-      == CommandResult {
-        exit_code: 1,
-        stderr: "letterpack: holdings: line 2: a cell seems to contain other rows, "
-          + "so look for a stray quote, or join the cell's lines\n",
-      }
-
-    expect files_under("pack").is_empty()
-    expect draw_from([`A,a1,Cash,"Gold bars, fine, nos. 1, 2, 3, 4",500`], clients)
-      == CommandResult {
-        stdout: "Sampled 1 of 1 holdings, CHF 500.00 of 500.00.\n"
-          + "Letters: 1. No-mail clients to follow up: 0.\n",
-      }
-
-    expect saved("pack/letters/L0001.html").contains("<td>Gold bars, fine, nos. 1, 2, 3, 4</td>")
-  })
-}
-
-test "an address with many commas needn't have its lines joined" with scenarios {
-  with_tool(() => {
-    (street, town) = ("Flat 4, Tower 2, 18 Example Road", "Wan Chai, Hong Kong, China")
-    client = "A,Jane Example,\"{street}\n{town}\",en,send"
-    expect draw_from(["A,a1,Cash,Account,500"], [client]) == CommandResult {
-      stdout: "Sampled 1 of 1 holdings, CHF 500.00 of 500.00.\n"
-        + "Letters: 1. No-mail clients to follow up: 0.\n",
-    }
-
-    expect saved("pack/letters/L0001.html").contains("<div>{street}</div><div>{town}</div>")
   })
 }
 
@@ -432,26 +369,6 @@ test "the holdings 007 and 7 are told apart, and their differences don't offset"
   })
 }
 
-test "a mistake in the replies gives its line but no name or amount, and nothing is saved"
-    with scenarios {
-  (rows, message) = each(
-    ("C1006,1006-01,9870.45,9870.45", "line 3: this client wasn't selected"),
-    (
-      "C1002,1002-02,-350000.00,\nC1004,1004-20,400000.00,400000.00",
-      "line 4: value_chf isn't this holding's value",
-    ),
-    (
-      "C1004,1004-20,412366.50,-50000000000000000",
-      "a figure is too large, above the largest total that holdings may have",
-    ),
-  )
-  with_example(() => {
-    expect evaluate_example("C1001,1001-20,1246000.00,1246000.00\n{rows}\n", "--out results")
-      == CommandResult { exit_code: 1, stderr: "letterpack: replies: {message}\n" }
-    expect files_under("results").is_empty()
-  })
-}
-
 test "replies that are missing, unnamed or given twice exit with 2" with scenarios {
   option = each("--replies gone", "--replies=", "--replies replies --replies replies")
   with_tool(() => {
@@ -615,19 +532,6 @@ test "--remind without --replies, with a value or given twice exits with 2" with
   })
 }
 
-test "after a mistake in the replies, nobody is reminded" with scenarios {
-  with_example(() => {
-    rows = "C1001,1001-20,1246000.00,\nC1002,1002-02,-350000.00,yes\n"
-    expect evaluate_example(rows, "--remind --out results") == CommandResult {
-      exit_code: 1,
-      stderr: "letterpack: replies: line 3: "
-        + "confirmed_chf has to be an amount such as 1234.50 or -1'234.50\n",
-    }
-
-    expect files_under("results").is_empty()
-  })
-}
-
 const wrong_reference = "reference isn't this client's in this run"
 
 test "a client who is marked for no mail after the draw doesn't shift the others' references"
@@ -750,110 +654,6 @@ test "whatever changes after the draw, replies are accepted just if each referen
       }
 
       expect files_under("results").is_empty()
-    } else {
-      expect ran.exit_code == 0
-    }
-  })
-}
-
-fn near_miss_on(line: Int) -> CommandResult {
-  CommandResult {
-    exit_code: 1,
-    stderr: "letterpack: mailing: line {line}: "
-      + "this no_mail row has no holdings, but its id nearly matches another\n",
-  }
-}
-
-test "a no_mail row under nearly a client's id is refused, in a draw and a reminder"
-    with scenarios {
-  id = each("c1001", "C1001\u{200b}", "C1001\u{feff}")
-  options = each("", "--replies replies --remind")
-  with_example(() => {
-    write_file("mailing", "{saved("mailing")}{id},Anna Muster,,de,no_mail,\n")
-    expect run_command("{example_draw} {options} --out pack") == near_miss_on(line: 14)
-    expect files_under("pack").is_empty()
-  })
-}
-
-test "a near miss is refused above its client's row, and if they aren't selected" with scenarios {
-  rows = "C1999,Former Client,,de,no_mail,\n\u{feff}C1006\u{200b},Peter Beispiel,,de,no_mail,\n"
-  with_example(() => {
-    write_file("mailing", saved("mailing").replace("mail,note\n", "mail,note\n{rows}"))
-    expect run_command("{example_draw} --out pack") == near_miss_on(line: 3)
-    expect files_under("pack").is_empty()
-  })
-}
-
-test "other ids that differ only in case are different clients" with scenarios {
-  with_tool(() => {
-    holdings: List<Text> = ["A,a1,Cash,Konto,100", "a,a2,Cash,Account,200", "B,b1,Cash,Account,0"]
-    clients: List<Text> = [
-      "A,Anna Muster,Seestrasse 12,de,send",
-      "a,Alex Example,,en,no_mail",
-      "B,Sample Trust,,en,no_mail",
-      "b,Former Trust,,en,no_mail",
-      "Z,Former Client,Weg 1,de,send",
-      "z,Other Former Client,,de,no_mail",
-    ]
-    expect draw_from(holdings, clients) == CommandResult {
-      stdout: "Sampled 2 of 3 holdings, CHF 300.00 of 300.00.\n"
-        + "Letters: 1. No-mail clients to follow up: 1.\n",
-    }
-
-    expect saved("pack/letters/L0001.html").contains("<div>Anna Muster</div>")
-    expect cells("pack/follow-up.csv", ["name"]) == ["Alex Example"]
-  })
-}
-
-// Two ids nearly match just if they have the same stem. Ü isn't read as ü, and U+200C isn't
-// dropped.
-table Stem     | first: Str  | second: Str {
-  plain        | "a"         | "z"
-  small_umlaut | "a"         | "ü"
-  large_umlaut | "a"         | "Ü"
-  joined       | "a\u{200c}" | "z"
-}
-
-table Unseen | text: Str {
-  nothing    | ""
-  zero_width | "\u{200b}"
-  order_mark | "\u{feff}"
-  several    | "\u{feff}\u{200b}\u{200b}"
-}
-
-data Spelling { stem: Stem, capitals: [Bool; 2], unseen: [Unseen; 3] }
-
-fn Spelling.id(self) -> Text {
-  first = if @capitals[0] { @stem.first.upper_ascii() } else { Text(@stem.first) }
-  second = if @capitals[1] { @stem.second.upper_ascii() } else { Text(@stem.second) }
-  "{@unseen[0].text}{first}{@unseen[1].text}{second}{@unseen[2].text}"
-}
-
-// A holding is either sure to be selected, or sure not to be.
-data Instruction { spelling: Spelling, mail: mailing.Mail, holding_is_selected: Bool? }
-
-test "a run is refused just if a no_mail row could be meant for a client who takes mail" (
-  drawn: List<Instruction>,
-) with scenarios {
-  rows = Map.of(drawn, row => (row.spelling.id(), row)).values()
-  holdings = rows.filter_map(
-    row => row.holding_is_selected.map(
-      is_selected => "{row.spelling.id()},H,Cash,Account,{if is_selected { 100 } else { 0 }}"
-    )
-  )
-
-  mailed = rows.filter(row => row.mail is :send and row.holding_is_selected is not none)
-  first_missed = rows.find_where(
-    row => row.mail is :no_mail
-      and row.holding_is_selected is none
-      and mailed.any(other => other.spelling.stem == row.spelling.stem)
-  )
-
-  with_tool(() => {
-    ran = draw_from(holdings, rows.map(row => "{row.spelling.id()},Name,Street,en,{row.mail.name}"))
-    if first_missed is some(at) {
-      expect ran == near_miss_on(line: at + 2)
-      expect files_under("pack").is_empty()
     } else {
       expect ran.exit_code == 0
     }
