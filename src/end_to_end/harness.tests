@@ -97,3 +97,5 @@ pub fn cells(path: Str, columns: [Str]) -> List<Text> {
 
   rows
 }
+
+pub fn reminders_in(folder: Str) -> List<Text> { files_under("{folder}/reminders").keys().sorted() }
