@@ -1,48 +1,14 @@
 // The lists on which auditors track their requests. Each ends with empty columns to fill in.
 import ./mailing { Mailing, Statement }
+import ./references { follow_up_reference, letter_reference }
 import ./sample { Holding }
 import ./sheet
-
-// A reference, and not a client's id, names a letter's file. Ids are confidential, and two of them
-// may be the same to a disk that ignores case.
-pub fn letter_reference(position: Int) -> Text { "L{(position + 1).zero_pad(4)}" }
-
-fn follow_up_reference(position: Int) -> Text { "F{(position + 1).zero_pad(4)}" }
-
-// No two letters or follow-ups have the same reference, however many there are.
-pub proof fn references_are_distinct(one: Size, other: Size) {
-  claim if one != other { letter_reference(one) != letter_reference(other) }
-  claim if one != other { follow_up_reference(one) != follow_up_reference(other) }
-  claim letter_reference(one) != follow_up_reference(other)
-}
 
 // Whether a row begins with the reference for a position in `statements`, and that client's id.
 spec fn is_filed_under(row: [Text], statements: [Statement], reference: fn(Int) -> Text) -> Bool {
   row.size >= 2 and any position in 0..statements.size {
     row[0] == reference(position) and row[1] == statements[position].client_id
   }
-}
-
-pub spec fn is_own_reference(reference: Str, client_id: Str, post: Mailing) -> Bool {
-  (any position, letter in post.letters {
-    reference == letter_reference(position) and client_id == letter.client_id
-  })
-    or any position, follow_up in post.follow_ups {
-      reference == follow_up_reference(position) and client_id == follow_up.client_id
-    }
-}
-
-// Each selected client's reference by their id, in the order of selection.csv.
-pub fn references(post: Mailing) -> Map<Text, Text> {
-  claim every client_id, reference in result { is_own_reference(reference, client_id, post) }
-
-  var by_client = Map<Text, Text>()
-  for position, letter in post.letters { by_client[letter.client_id] = letter_reference(position) }
-  for position, follow_up in post.follow_ups {
-    by_client[follow_up.client_id] = follow_up_reference(position)
-  }
-
-  by_client
 }
 
 // Has a row for each letter.

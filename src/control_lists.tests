@@ -29,6 +29,3 @@ test "the selection has each sampled holding, mailed or not" {
     "F0001;bo;B1;cash;Holding B1;-4.00;",
   ]
 }
-
-expect letter_reference(9999) == "L10000"
-expect follow_up_reference(9999) == "F10000"

@@ -1,9 +1,9 @@
 // Reads and checks the auditors' files. Any mistake stops the run, since skipping a row would
 // change the sample.
 import unicode
-import ./control_lists
 import ./mailing { Client, Language, Mail, Mailing }
 import ./money { Chf }
+import ./references
 import ./replies { Replies }
 import ./sample { Holding, Plan, PositiveChf, Walk }
 import ./sheet { Row }
@@ -207,14 +207,14 @@ fn books_of(walks: [Walk]) -> Map<Text, Map<Text, Chf>> {
 // reference has to be the client's, or this run's draw isn't the one that was mailed.
 pub fn read_replies(file: [u8], walks: [Walk], post: Mailing) -> Replies {
   books = books_of(walks)
-  references = control_lists.references(post)
+  reference_of = references.by_client(post)
   var answers = Replies {}, first_lines = Map<(Text, Text), Int>()
   sheet.each_row(file, ["client_id", "holding_id", "value_chf", "confirmed_chf"], [], row => {
     client_id =
       row.find_id("client_id", books) else fail row.mistake("the holdings have no such client_id")
     book = books[client_id]
     id = row.find_id("holding_id", book) else fail row.mistake("this client has no such holding_id")
-    own_reference = references.get(client_id) else fail row.mistake("this client wasn't selected")
+    own_reference = reference_of.get(client_id) else fail row.mistake("this client wasn't selected")
     reference = row.cell("reference")
     if not reference.is_empty() and reference != own_reference {
       fail row.mistake("reference isn't this client's in this run")

@@ -7,12 +7,12 @@ import io
 import sockets
 import system
 import time
-import ./control_lists
 import ./evaluation { Evaluation }
 import ./inputs
 import ./letter { Audit }
 import ./pack { Pack }
 import ./record
+import ./references
 import ./reminders { Reminders }
 import ./replies { Replies }
 import ./sheet
@@ -82,7 +82,7 @@ claim before Evaluation.new(drawn, answers, _, _) {
 claim before Replies.add(_, client_id, _, _) {
   last Pack.new returned made
     and last sheet.Row.cell(column: "reference") returned reference
-    and (reference.is_empty() or control_lists.is_own_reference(reference, client_id, made.mailing))
+    and (reference.is_empty() or references.is_own_reference(reference, client_id, made.mailing))
 }
 
 claim before Evaluation.each_file(evaluated, _, _) {

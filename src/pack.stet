@@ -4,6 +4,7 @@ import ./letter { Audit }
 import ./mailing { Client, Mailing, Statement, count_for }
 import ./money
 import ./record { Sources }
+import ./references
 import ./sample { Holding, Line, Walk, lines_of }
 import ./totals { Totals }
 import ./worksheets
@@ -94,7 +95,7 @@ pub fn Pack.each_file<E>(self, audit: Audit, save: fn(Str, Str) fails E) fails E
     done = letter.page.calls.size
     done < @mailing.letters.size
       and identical(statement, @mailing.letters[done])
-      and reference == control_lists.letter_reference(done)
+      and reference == references.letter_reference(done)
   }
 
   claim if succeeds { letter.page.calls.size == @mailing.letters.size }
@@ -102,7 +103,7 @@ pub fn Pack.each_file<E>(self, audit: Audit, save: fn(Str, Str) fails E) fails E
   for position, statement in @mailing.letters {
     invariant letter.page.calls.size == position
 
-    reference = control_lists.letter_reference(position)
+    reference = references.letter_reference(position)
     save("letters/{reference}.html", letter.page(statement, reference, audit).text())
   }
 

@@ -1,8 +1,8 @@
 // Decides who is reminded, once the replies have been compared with the sample.
-import ./control_lists
 import ./findings { Finding }
 import ./letter { Audit }
 import ./mailing { Client, Mailing }
+import ./references
 import ./sample { Line }
 
 // The letters that are sent again. Each is kept as its position, which gives it its reference.
@@ -63,7 +63,7 @@ pub fn Reminders.each_file<E>(self, audit: Audit, save: fn(Str, Str) fails E) fa
     done = letter.reminder.calls.size
     done < @positions.size
       and identical(statement, @post.letters[@positions[done]])
-      and reference == control_lists.letter_reference(@positions[done])
+      and reference == references.letter_reference(@positions[done])
   }
 
   claim if succeeds { letter.reminder.calls.size == @positions.size }
@@ -71,7 +71,7 @@ pub fn Reminders.each_file<E>(self, audit: Audit, save: fn(Str, Str) fails E) fa
   for at, position in @positions {
     invariant letter.reminder.calls.size == at
 
-    reference = control_lists.letter_reference(position)
+    reference = references.letter_reference(position)
     page = letter.reminder(@post.letters[position], reference, audit)
     save("reminders/{reference}.html", page.text())
   }

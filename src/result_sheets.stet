@@ -5,21 +5,22 @@ import ./findings { Finding }
 import ./mailing { Mailing }
 import ./money { Chf }
 import ./outcome { Outcome }
+import ./references
 import ./sheet
 
 // Has the rows of selection.csv, and then the extras. Every finding has to be a selected client's,
 // and they have to be in the order of the draw.
 pub fn results(post: Mailing, found: [Finding]) -> Text {
   claim before sheet.Writer.add_row(_, row) {
-    row.size >= 2 and control_lists.is_own_reference(row[0], row[1], post)
+    row.size >= 2 and references.is_own_reference(row[0], row[1], post)
   }
 
   var out = sheet.Writer.new(words: control_lists.selection_words, figures: [
     "value_chf", "confirmed_chf", "status", "difference_chf", "projected_chf",
   ])
-  references = control_lists.references(post)
+  reference_of = references.by_client(post)
   by_client = found.group_by(finding => finding.holding.client_id)
-  for client_id, reference in references {
+  for client_id, reference in reference_of {
     for finding in by_client[client_id] {
       if finding.status is not :extra { out.add_row(result_row(reference, finding)) }
     }
@@ -29,7 +30,7 @@ pub fn results(post: Mailing, found: [Finding]) -> Text {
     .filter(finding => finding.status is :extra)
     .sorted_by(finding => (finding.holding.client_id[..], finding.holding.id[..]))
   for extra in extras {
-    out.add_row(result_row(references[extra.holding.client_id], extra))
+    out.add_row(result_row(reference_of[extra.holding.client_id], extra))
   }
 
   out.finish()

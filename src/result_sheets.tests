@@ -2,6 +2,7 @@ import csv
 import ./fixtures {
   Answered, Owner, SmallPlan, clients_of, holdings_of, line, plans_of, replies_of, rows_of, walk,
 }
+import ./references
 import ./sample
 
 test "the extras come last, by client id and holding id, under their clients' references" {
@@ -32,7 +33,7 @@ test "the results begin with the rows of selection.csv, and go on with just the 
 ) {
   walks = sample.draw(holdings_of(book.map(entry => entry.position)), plans_of(plan, plan), "seed")
   post = Mailing.new(walks.flat_map(walked => walked.lines), clients_of(no_mail))
-  asked = control_lists.references(post)
+  asked = references.by_client(post)
   found = findings.of_walks(walks, fixtures.replies_to(book))
     .filter(one => asked.has(one.holding.client_id))
   selection = csv.rows(control_lists.selection(post), ';')
