@@ -5,7 +5,7 @@ import ./letter { Audit }
 import ./mailing { Client }
 import ./money { Chf }
 import ./replies { Replies }
-import ./sample { Holding, Line, Plan, Stratum, Walk }
+import ./sample { Holding, Line, Plan, PositiveChf, Stratum, Walk }
 import ./stride { Stride }
 
 pub type Owner = ann | bo | cy
@@ -50,6 +50,10 @@ pub fn replies_to(book: [Answered]) -> Replies {
   }
 
   answers
+}
+
+pub fn cash_plan(interval: PositiveChf, zero_every: stride.Interval? = none) -> Map<Text, Plan> {
+  Map.of_pairs([("cash", Plan { interval, negative_interval: interval, zero_every })])
 }
 
 pub fn plans_of(bonds: SmallPlan, cash: SmallPlan) -> Map<Text, Plan> {
@@ -111,3 +115,6 @@ pub fn june_audit() -> Audit {
   as_of = time.Date.of(2026, 6, 30) else panic("that's a date")
   Audit { bank: "Bank & Cie", as_of, reply_to: ["Audit AG", "3001 Bern"] }
 }
+
+pub const stray_quote =
+  "a cell seems to contain other rows, so look for a stray quote, or join the cell's lines"

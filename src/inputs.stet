@@ -1,11 +1,8 @@
-// Reads and checks the auditors' files. Any mistake stops the run, since skipping a row would
-// change the sample.
+// Reads and checks the three files that a draw is made from. Any mistake stops the run, since
+// skipping a row would change the sample.
 import unicode
-import ./mailing { Client, Language, Mail, Mailing }
-import ./money { Chf }
-import ./references
-import ./replies { Replies }
-import ./sample { Holding, Plan, PositiveChf, Walk }
+import ./mailing { Client, Language, Mail }
+import ./sample { Holding, Plan, PositiveChf }
 import ./sheet { Row }
 import ./stride
 
@@ -36,7 +33,7 @@ fn read_plan(row: Row) -> Plan {
 }
 
 fn read_interval(row: Row, column: Str) -> PositiveChf {
-  PositiveChf.of(read_amount(row, column)) else fail row.mistake("{column} has to be above zero")
+  PositiveChf.of(row.amount(column)) else fail row.mistake("{column} has to be above zero")
 }
 
 fn read_zero_every(row: Row) -> stride.Interval? {
@@ -44,11 +41,6 @@ fn read_zero_every(row: Row) -> stride.Interval? {
   if text == "none" { return none }
   if text.to_int() is some(number) and number >= 1 { return number }
   fail row.mistake("zero_every has to be a whole number from 1 up, or none")
-}
-
-fn read_amount(row: Row, column: Str) -> Chf {
-  money.parse(row.cell(column))
-    else fail row.mistake("{column} has to be an amount such as 1234.50 or -1'234.50")
 }
 
 pub fn read_clients(file: [u8]) -> Map<Text, Client> {
@@ -124,7 +116,7 @@ fn read_holding(row: Row) -> Holding {
     category: row.filled_cell("category"),
     description: row.filled_cell("description"),
     quantity: row.cell("quantity"),
-    value: read_amount(row, "value_chf"),
+    value: row.amount("value_chf"),
   }
 }
 
@@ -188,51 +180,4 @@ pub fn refuse_near_misses(holdings: [Holding], clients: Map<Text, Client>) {
       }
     }
   }
-}
-
-// The value of each holding, by client id and then holding id.
-fn books_of(walks: [Walk]) -> Map<Text, Map<Text, Chf>> {
-  var books = Map<Text, Map<Text, Chf>>()
-  for walk in walks {
-    for line in walk.lines {
-      books.get_or_insert(line.holding.client_id, Map())[line.holding.id] = line.holding.value
-    }
-  }
-
-  books
-}
-
-// A client can dispute anything in their letter, so a row may be for any holding of a selected
-// client. Its value has to be the holding's, or the reply would be to some other question. Any
-// reference has to be the client's, or this run's draw isn't the one that was mailed.
-pub fn read_replies(file: [u8], walks: [Walk], post: Mailing) -> Replies {
-  books = books_of(walks)
-  reference_of = references.by_client(post)
-  var answers = Replies {}, first_lines = Map<(Text, Text), Int>()
-  sheet.each_row(file, ["client_id", "holding_id", "value_chf", "confirmed_chf"], [], row => {
-    client_id =
-      row.find_id("client_id", books) else fail row.mistake("the holdings have no such client_id")
-    book = books[client_id]
-    id = row.find_id("holding_id", book) else fail row.mistake("this client has no such holding_id")
-    own_reference = reference_of.get(client_id) else fail row.mistake("this client wasn't selected")
-    reference = row.cell("reference")
-    if not reference.is_empty() and reference != own_reference {
-      fail row.mistake("reference isn't this client's in this run")
-    }
-
-    first_line = first_lines.get_or_insert((client_id, id), row.line())
-    if first_line != row.line() {
-      fail row.mistake("line {first_line} is for the same holding")
-    }
-
-    if read_amount(row, "value_chf") != book[id] {
-      fail row.mistake("value_chf isn't this holding's value")
-    }
-
-    if not row.cell("confirmed_chf").is_empty() {
-      answers.add(client_id, id, read_amount(row, "confirmed_chf"))
-    }
-  })
-
-  answers
 }

@@ -15,6 +15,7 @@ import ./record
 import ./references
 import ./reminders { Reminders }
 import ./replies { Replies }
+import ./reply_file
 import ./sheet
 
 // Draws a repeatable, value-weighted sample of holdings, and writes it to a new folder.
@@ -75,7 +76,7 @@ claim never uses letter.page except [Pack.each_file]
 // An evaluation is of that pack and of the replies as they were read, and it's the one laid out.
 claim before Evaluation.new(drawn, answers, _, _) {
   (last Pack.new returned made and identical(made, drawn))
-    and (last inputs.read_replies returned replied and identical(replied, answers))
+    and (last reply_file.read returned replied and identical(replied, answers))
 }
 
 // No answer is taken from a row whose reference is filled in and isn't its client's in that pack.
@@ -137,7 +138,7 @@ fn draw(options: Options) -> Pack {
 
 fn evaluate(drawn: Pack, file: cli.File, remind: Bool) -> Evaluation {
   replies_file = read_input(file.path())
-  answers = inputs.read_replies(replies_file, drawn.walks, drawn.mailing) catch e {
+  answers = reply_file.read(replies_file, drawn.walks, drawn.mailing) catch e {
     fail mistake_in(file, e)
   }
 

@@ -1,12 +1,8 @@
 import random
-import ./fixtures { Position, SmallPlan, holding, holdings_of, plans_of }
+import ./fixtures { Position, SmallPlan, cash_plan, holding, holdings_of, plans_of }
 
 fn selected_ids(walks: [Walk]) -> List<Text> {
   walks.flat_map(walk => walk.lines.filter(line => line.is_selected()).map(line => line.holding.id))
-}
-
-fn cash_plan(interval: PositiveChf, zero_every: stride.Interval? = none) -> Map<Text, Plan> {
-  Map.of_pairs([("cash", Plan { interval, negative_interval: interval, zero_every })])
 }
 
 test "no holdings give no walks" { expect draw([], cash_plan(100), "seed").is_empty() }

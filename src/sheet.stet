@@ -1,6 +1,7 @@
 // Reads the CSV files that auditors supply, and writes the ones that they get back.
 import csv
 import unicode
+import ./money { Chf }
 
 // A mistake in an input file. It never quotes a name, an address or an amount.
 pub data Mistake { line: Int, message: Text }
@@ -19,6 +20,11 @@ pub fn Row.filled_cell(self, column: Str) -> Text {
   text = @cell(column)
   if text.is_empty() { fail @mistake("{column} is empty") }
   text
+}
+
+pub fn Row.amount(self, column: Str) -> Chf {
+  money.parse(@cell(column))
+    else fail @mistake("{column} has to be an amount such as 1234.50 or -1'234.50")
 }
 
 // Finds an id that may have been copied from one of our sheets, with the marks that a Writer adds.
