@@ -104,7 +104,6 @@ pub fn clients_of(no_mail: [Owner]) -> Map<Text, Client> {
       language: :en,
       mail: if no_mail.has(owner) { :no_mail } else { :send },
       note: "Note on {owner.name}",
-      line: Int(owner) + 2,
     }
   }
 

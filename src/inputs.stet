@@ -43,8 +43,15 @@ fn read_zero_every(row: Row) -> stride.Interval? {
   fail row.mistake("zero_every has to be a whole number from 1 up, or none")
 }
 
-pub fn read_clients(file: [u8]) -> Map<Text, Client> {
-  var clients = Map<Text, Client>()
+// The mailing file's clients, and in the same order the lines on which their rows begin.
+pub type Instructions { pub readonly clients: Map<Text, Client>, lines: List<Int> }
+
+pub fn Instructions.line_of(self, client_id: Str) -> Int {
+  @lines[@clients.position(client_id) else panic("the file has this client")]
+}
+
+pub fn read_instructions(file: [u8]) -> Instructions {
+  var clients = Map<Text, Client>(), lines = List<Int>()
 
   // A real address can have as many lines and commas as two rows, but it has no `mail` cell in it.
   keywords = Mail.all.map(mail => mail.name)
@@ -52,9 +59,10 @@ pub fn read_clients(file: [u8]) -> Map<Text, Client> {
     client_id = row.filled_cell("client_id")
     if clients.has(client_id) { fail row.mistake("this client already has instructions") }
     clients[client_id] = read_client(row)
+    lines.push(row.line())
   })
 
-  clients
+  Instructions { clients, lines }
 }
 
 fn read_client(row: Row) -> Client {
@@ -70,7 +78,7 @@ fn read_client(row: Row) -> Client {
     .filter(line => not line.is_empty())
   if mail is :send and address.is_empty() { fail row.mistake("address is empty, but mail is send") }
   name = row.filled_cell("name")
-  Client { name, address, language, mail, note: row.cell("note"), line: row.line() }
+  Client { name, address, language, mail, note: row.cell("note") }
 }
 
 // What this returns can be drawn from: every category has a plan, and no total can overflow. Even a
@@ -117,67 +125,5 @@ fn read_holding(row: Row) -> Holding {
     description: row.filled_cell("description"),
     quantity: row.cell("quantity"),
     value: row.amount("value_chf"),
-  }
-}
-
-// An id without the slips that are easiest to overlook. Everything else compares ids exactly.
-fn loose_id(id: Str) -> Text {
-  id.lower_ascii().replace("\u{200b}", "").replace("\u{feff}", "")
-}
-
-// Whether every no_mail row whose id looks like a mailed holder's has holdings of its own.
-pub spec fn misses_no_instruction(holdings: [Holding], clients: Map<Text, Client>) -> Bool {
-  every holding in holdings {
-    every id, other in clients {
-      if clients.get(holding.client_id) is some(holder)
-          and holder.mail is :send
-          and other.mail is :no_mail
-          and loose_id(id) == loose_id(holding.client_id) {
-        any own in holdings { own.client_id == id }
-      }
-    }
-  }
-}
-
-// A row with no holdings is usually a former client's. But a no_mail row may have been meant for a
-// client whose id it nearly has, and their letter couldn't be taken back.
-pub fn refuse_near_misses(holdings: [Holding], clients: Map<Text, Client>) {
-  claim succeeds == misses_no_instruction(holdings, clients)
-
-  var holders = Set<Text>(), mailed = Set<Text>()
-  for at, holding in holdings {
-    invariant every id: Text {
-      holders.has(id) == any done in holdings[..at] { done.client_id == id }
-    }
-
-    holders.add(holding.client_id)
-  }
-
-  for id, client in clients {
-    invariant every loose: Text {
-      mailed.has(loose) == any done, other in clients {
-        not _rest.has(done)
-          and other.mail is :send
-          and holders.has(done)
-          and loose_id(done) == loose
-      }
-    }
-
-    if client.mail is :send and holders.has(id) { mailed.add(loose_id(id)) }
-  }
-
-  for id, client in clients {
-    invariant every done, other in clients {
-      if not _rest.has(done) and other.mail is :no_mail and not holders.has(done) {
-        not mailed.has(loose_id(done))
-      }
-    }
-
-    if client.mail is :no_mail and not holders.has(id) and mailed.has(loose_id(id)) {
-      fail sheet.Mistake {
-        line: client.line,
-        message: "this no_mail row has no holdings, but its id nearly matches another",
-      }
-    }
   }
 }

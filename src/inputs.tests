@@ -36,30 +36,26 @@ test "a plan that can't be followed is refused" {
   expect plans("cash,5,,1\n{row}") fails Mistake { line: 3, .. }
 }
 
-fn clients(rows: Str) -> Map<Text, Client> {
-  read_clients("client_id,name,address,language,mail,note\n{rows}")
+fn instructions(rows: Str) -> Instructions {
+  read_instructions("client_id,name,address,language,mail,note\n{rows}")
 }
 
 test "mailing instructions are read" {
-  found =
-    clients("ann,Ann Roth,\"Seeweg 1 \r\n\r\n8001 Zürich\",DE,send,\nbo,Bo,,,no_mail,Ask Mr Frei")
-  expect found.get("ann") == Client {
+  found = instructions(
+    "ann,Ann Roth,\"Seeweg 1 \r\n\r\n8001 Zürich\",DE,send,\nbo,Bo,,,no_mail,Ask Mr Frei"
+  )
+  expect found.clients.get("ann") == Client {
     name: "Ann Roth",
     address: ["Seeweg 1", "8001 Zürich"],
     language: :de,
     mail: :send,
     note: "",
-    line: 2,
   }
 
-  expect found.get("bo") == Client {
-    name: "Bo",
-    address: [],
-    language: :en,
-    mail: :no_mail,
-    note: "Ask Mr Frei",
-    line: 5,
-  }
+  expect found.clients.get("bo")
+    == Client { name: "Bo", address: [], language: :en, mail: :no_mail, note: "Ask Mr Frei" }
+
+  expect found.line_of("ann") == 2 and found.line_of("bo") == 5
 }
 
 test "unclear mailing instructions are refused" {
@@ -71,7 +67,7 @@ test "unclear mailing instructions are refused" {
     "bo,Bo,Bern,es,send,",
     "ann,Ann,Bern,de,send,",
   )
-  expect clients("ann,Ann,Bern,de,no_mail,\n{row}") fails Mistake { line: 3, .. }
+  expect instructions("ann,Ann,Bern,de,no_mail,\n{row}") fails Mistake { line: 3, .. }
 }
 
 test "holdings are read, and two clients may use one holding id" {
@@ -121,10 +117,9 @@ test "stray quotes can't put one client's rows inside another's holding" {
 }
 
 test "stray quotes can't give a no-mail client the next client's instructions" {
-  expect clients("ann,Ann,\"Bern,de,no_mail,Ask Mr Frei\nbo,Bo,Genf\",fr,send,") fails Mistake {
-    line: 2,
-    message: said,
-  } and said == stray_quote
+  expect instructions(
+    "ann,Ann,\"Bern,de,no_mail,Ask Mr Frei\nbo,Bo,Genf\",fr,send,"
+  ) fails Mistake { line: 2, message: said } and said == stray_quote
 }
 
 test "stray quotes can't hide rows between two descriptions of several lines" {
@@ -154,7 +149,7 @@ test "a description may have commas and several lines" {
 
 test "an address may have as many lines and commas as two rows" {
   address: List<Text> = ["c/o Roth, Frei, Keller, Moret, LLP", "2, Mill Lane, Send, Woking"]
-  expect clients("ann,Ann,\"{address.join("\n")}\",en,send,")["ann"].address == address
+  expect instructions("ann,Ann,\"{address.join("\n")}\",en,send,").clients["ann"].address == address
 }
 
 test "the largest total that's accepted can be drawn from" {
@@ -219,7 +214,7 @@ fn Export.join(self, rows: [List<Text>]) -> Text {
 fn Export.count_rows(self, file: Str) -> Int {
   match @input {
     :holdings => read_holdings(file, plans("cash,1,,1"), clients_of([])).size
-    :mailing => read_clients(file).size
+    :mailing => read_instructions(file).clients.size
     :plan => read_plans(file).size
   }
 }

@@ -5,14 +5,7 @@ pub type Language = de | fr | it | en
 pub type Mail = send | no_mail
 
 // A client's mailing instructions. The note is for the auditors, and never goes in a letter.
-pub data Client {
-  name: Text,
-  address: List<Text>,
-  language: Language,
-  mail: Mail,
-  note: Text,
-  line: Int,  // Where their row begins in the file.
-}
+pub data Client { name: Text, address: List<Text>, language: Language, mail: Mail, note: Text }
 
 // All that one selected client holds, whether it was sampled or not.
 pub type Statement {

@@ -10,6 +10,7 @@ import time
 import ./evaluation { Evaluation }
 import ./inputs
 import ./letter { Audit }
+import ./near_ids
 import ./pack { Pack }
 import ./record
 import ./references
@@ -61,13 +62,13 @@ data Failure { exit_code: u8, message: LogLine }
 // The pack is made from just what the readers returned, with the seed that was given.
 claim before Pack.new(holdings, clients, sources) {
   (last inputs.read_holdings returned held and identical(held, holdings))
-    and (last inputs.read_clients returned instructed and identical(instructed, clients))
+    and (last inputs.read_instructions returned given and identical(given.clients, clients))
     and (last inputs.read_plans returned planned and identical(planned, sources.plans))
     and any cli.read<Options>(_, _, _, _, _) returned options { options.seed == sources.seed }
 }
 
 // Nobody who may be written to has a no_mail row that was left unused by a slip in its id.
-claim before Pack.new(holdings, clients, _) { inputs.misses_no_instruction(holdings, clients) }
+claim before Pack.new(holdings, clients, _) { near_ids.misses_no_instruction(holdings, clients) }
 
 // That's the pack whose files are laid out, and no letter is laid out anywhere else.
 claim before Pack.each_file(drawn, _, _) { last Pack.new returned made and identical(made, drawn) }
@@ -118,12 +119,21 @@ fn draw(options: Options) -> Pack {
   mailing_file = read_input(options.mailing.path())
   holdings_file = read_input(options.holdings.path())
   plans = inputs.read_plans(plan_file) catch e { fail mistake_in(options.plan, e) }
-  clients = inputs.read_clients(mailing_file) catch e { fail mistake_in(options.mailing, e) }
+  instructions = inputs.read_instructions(mailing_file) catch e {
+    fail mistake_in(options.mailing, e)
+  }
+
+  clients = instructions.clients
   holdings = inputs.read_holdings(holdings_file, plans, clients) catch e {
     fail mistake_in(options.holdings, e)
   }
 
-  inputs.refuse_near_misses(holdings, clients) catch e { fail mistake_in(options.mailing, e) }
+  near_ids.refuse_near_misses(holdings, clients) catch e {
+    fail mistake_in(options.mailing, sheet.Mistake {
+      line: instructions.line_of(e.client_id),
+      message: "this no_mail row has no holdings, but its id nearly matches another",
+    })
+  }
 
   sources = record.Sources {
     seed: options.seed,
