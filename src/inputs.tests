@@ -58,11 +58,21 @@ test "mailing instructions are read" {
   expect found.line_of("ann") == 2 and found.line_of("bo") == 5
 }
 
+test "an address loses a byte-order mark at its start, and keeps other unseen characters" {
+  (cell, line) = each(
+    ("\u{feff} Weg 1", "Weg 1"),
+    ("\u{feff}\u{feff}Weg 1", "\u{feff}Weg 1"),
+    ("\u{200b}", "\u{200b}"),
+  )
+  expect instructions("ann,Ann,{cell},de,send,").clients["ann"].address == [Text(line)]
+}
+
 test "unclear mailing instructions are refused" {
   row = each(
     "bo,Bo,Bern,de,,",
     "bo,Bo,Bern,de,no,",
     "bo,Bo, ,de,send,",
+    "bo,Bo,\u{feff},de,send,",
     "bo,,Bern,de,send,",
     "bo,Bo,Bern,es,send,",
     "ann,Ann,Bern,de,send,",

@@ -82,3 +82,16 @@ test "any line break starts a line of either address, and blank lines are left o
     expect cells("pack/checklist.csv", ["name"]) == [unicode.trim(name)]
   })
 }
+
+test "an address's lines are trimmed, and those of a name or a --reply-to aren't" with scenarios {
+  with_tool(() => {
+    client = "A,\"Anna Muster\n Peter Muster\",\"Seestrasse 12 \r\r 8002 Zürich\",de,send"
+    write_inputs(["A,a1,Cash,Konto,100"], [client])
+    expect run_command("{command} --reply-to 'Postfach \n 7' --seed 1 --out pack").exit_code == 0
+    expect addresses_in("pack/letters/L0001.html") == [
+      ["Anna Muster", " Peter Muster", "Seestrasse 12", "8002 Zürich"],
+      ["Auditors", "Bern", "Postfach ", " 7"],
+    ]
+    expect cells("pack/checklist.csv", ["address"]) == ["Seestrasse 12, 8002 Zürich"]
+  })
+}
