@@ -1,6 +1,7 @@
 // Reads and checks the three files that a draw is made from. Any mistake stops the run, since
 // skipping a row would change the sample.
 import unicode
+import ./line_breaks
 import ./mailing { Client, Language, Mail }
 import ./sample { Holding, Plan, PositiveChf }
 import ./sheet { Row }
@@ -71,14 +72,17 @@ fn read_client(row: Row) -> Client {
   language_code = row.cell("language").lower_ascii()
   language = Language.from_name(if language_code.is_empty() { "en" } else { language_code })
     else fail row.mistake("language has to be de, fr, it or en, or empty for English")
-  address = row.cell("address")
-    .replace("\r", "\n")
-    .lines()
-    .map(line => Text(unicode.trim(line)))
-    .filter(line => not line.is_empty())
+  address = read_address(row.cell("address"))
   if mail is :send and address.is_empty() { fail row.mistake("address is empty, but mail is send") }
   name = row.filled_cell("name")
   Client { name, address, language, mail, note: row.cell("note") }
+}
+
+// A byte-order mark that was pasted in front of an address isn't part of it.
+fn read_address(cell: Str) -> List<Text> {
+  line_breaks.split(cell.trim_prefix("\u{feff}"))
+    .map(line => Text(unicode.trim(line)))
+    .filter(line => not line.is_empty())
 }
 
 // What this returns can be drawn from: every category has a plan, and no total can overflow. Even a

@@ -1,6 +1,7 @@
 // Lays out one client's letter, as a page to print on A4.
 import markup
 import time
+import ./line_breaks
 import ./mailing { Statement }
 import ./money
 import ./sample { Holding }
@@ -8,8 +9,6 @@ import ./wording { Wording }
 
 // What all the letters have in common.
 pub data Audit { bank: Text, as_of: time.Date, reply_to: List<Text> }
-
-pub const line_breaks = ascii_set("\r\n")
 
 const style: Html = embed "letter_style.html"
 
@@ -53,6 +52,8 @@ fn lay_out(statement: Statement, reference: Str, audit: Audit, above_subject: Ht
   words = wording.in_language(client.language)
   subject = "{words.subject} {swiss_date(audit.as_of)}"
   reference_line = "{words.reference} {reference}"
+  recipient = line_breaks.split(client.name) + client.address.map(line => line[..])
+  reply_address = audit.reply_to.flat_map(line_breaks.split)
   """
     <!doctype html>
     <html lang="{client.language.name}">
@@ -60,7 +61,7 @@ fn lay_out(statement: Statement, reference: Str, audit: Audit, above_subject: Ht
     <title>{reference}</title>
     {style}
     <header>{audit.bank}</header>
-    <address class="recipient">{address_lines([client.name] + client.address)}</address>
+    <address class="recipient">{address_lines(recipient)}</address>
     {above_subject}<h1>{subject}</h1>
     <p>{reference_line}</p>
     <p>{words.greeting}</p>
@@ -71,7 +72,7 @@ fn lay_out(statement: Statement, reference: Str, audit: Audit, above_subject: Ht
     <section class="reply">
     <h2>{words.reply} ({reference}): {subject}</h2>
     <p>{words.reply_to}</p>
-    <address>{address_lines(audit.reply_to)}</address>
+    <address>{address_lines(reply_address)}</address>
     <p>☐ {words.agree}<br>☐ {words.disagree}</p>
     <div class="signing"><span>{words.place_and_date}</span> <span>{words.signature}</span></div>
     </section>
@@ -84,13 +85,11 @@ fn swiss_date(date: time.Date) -> Text {
   "{date.day.zero_pad(2)}.{date.month.zero_pad(2)}.{date.year}"
 }
 
-// A part may have several lines of its own, as a joint account's name does.
-fn address_lines(parts: [Text]) -> List<Html> {
+// A line that has only unseen characters would leave a gap in the address.
+fn address_lines(lines: [Str]) -> List<Html> {
   var shown = List<Html>()
-  for text in parts {
-    for line in text.split_in(line_breaks) {
-      if not line.is_blank() { shown.push("<div>{line}</div>") }
-    }
+  for line in lines {
+    if not line.is_blank() { shown.push("<div>{line}</div>") }
   }
 
   shown

@@ -5,7 +5,13 @@ pub type Language = de | fr | it | en
 pub type Mail = send | no_mail
 
 // A client's mailing instructions. The note is for the auditors, and never goes in a letter.
-pub data Client { name: Text, address: List<Text>, language: Language, mail: Mail, note: Text }
+pub data Client {
+  name: Text,           // A joint account's may have several lines, which aren't trimmed.
+  address: List<Text>,  // Its lines, each of which is trimmed and isn't empty.
+  language: Language,
+  mail: Mail,
+  note: Text,
+}
 
 // All that one selected client holds, whether it was sampled or not.
 pub type Statement {

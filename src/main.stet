@@ -10,6 +10,7 @@ import time
 import ./evaluation { Evaluation }
 import ./inputs
 import ./letter { Audit }
+import ./line_breaks
 import ./near_ids
 import ./pack { Pack }
 import ./record
@@ -50,7 +51,7 @@ type Words = Text
   where not it.is_blank(), "can't be blank", system.raw_name_bytes(it) == it.bytes, "isn't UTF-8"
 
 // The record shows this without quotes, so a second line could pass for one of the record's own.
-type BankName = Words where it.find_in(letter.line_breaks) is none, "can't have a line break"
+type BankName = Words where not line_breaks.occur_in(it), "can't have a line break"
 
 type Address = List<Words> where it.size > 0, "is needed"
 
