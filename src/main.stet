@@ -60,7 +60,11 @@ const cleanup_time = 1m
 
 data Failure { exit_code: u8, message: LogLine }
 
-// The pack is made from just what the readers returned, with the seed that was given.
+// The claims below follow a run from its files to its output. Each step is given just what the one
+// before it returned, so what's proved of Pack.new and Evaluation.new holds of what's laid out.
+// main's own claim ends the chain, by saying that a successful run gets that far.
+
+// 1. The pack is made from just what the readers returned, with the seed that was given.
 claim before Pack.new(holdings, clients, sources) {
   (last inputs.read_holdings returned held and identical(held, holdings))
     and (last inputs.read_instructions returned given and identical(given.clients, clients))
@@ -68,36 +72,40 @@ claim before Pack.new(holdings, clients, sources) {
     and any cli.read<Options>(_, _, _, _, _) returned options { options.seed == sources.seed }
 }
 
-// Nobody who may be written to has a no_mail row that was left unused by a slip in its id.
+// 2. No pack is made past an unused no_mail row whose id nearly matches a mailed holder's.
 claim before Pack.new(holdings, clients, _) { near_ids.misses_no_instruction(holdings, clients) }
 
-// That's the pack whose files are laid out, and no letter is laid out anywhere else.
+// 3. The pack that's laid out is the one that was made, and no letter is laid out anywhere else.
 claim before Pack.each_file(drawn, _, _) { last Pack.new returned made and identical(made, drawn) }
 claim never uses letter.page except [Pack.each_file]
 
-// An evaluation is of that pack and of the replies as they were read, and it's the one laid out.
-claim before Evaluation.new(drawn, answers, _, _) {
-  (last Pack.new returned made and identical(made, drawn))
-    and (last reply_file.read returned replied and identical(replied, answers))
-}
-
-// No answer is taken from a row whose reference is filled in and isn't its client's in that pack.
+// 4. With --replies, an answer is taken only if its row's reference is empty, or is its client's in
+// the pack that was made.
 claim before Replies.add(_, client_id, _, _) {
   last Pack.new returned made
     and last sheet.Row.cell(column: "reference") returned reference
     and (reference.is_empty() or references.is_own_reference(reference, client_id, made.mailing))
 }
 
-claim before Evaluation.each_file(evaluated, _, _) {
-  last Evaluation.new returned made and identical(made, evaluated)
+// 5. The evaluation is of the pack that was made, and of the replies as they were read.
+claim before Evaluation.new(drawn, answers, _, _) {
+  (last Pack.new returned made and identical(made, drawn))
+    and (last reply_file.read returned replied and identical(replied, answers))
 }
 
-// Reminders are laid out only as part of that evaluation, which has them just if they're asked for.
+// 6. The evaluation has reminders just if --remind was given.
 claim before Evaluation.new(_, _, _, remind) {
   any cli.read<Options>(_, _, _, _, _) returned options { options.remind == remind }
 }
 
+// 7. The evaluation that's laid out is the one that was made, and it's laid out at most once.
+claim before Evaluation.each_file(evaluated, _, _) {
+  last Evaluation.new returned made and identical(made, evaluated)
+}
+
 claim before Evaluation.each_file(_, _, _) { Evaluation.each_file never called }
+
+// 8. A reminder is laid out only as part of an evaluation, and any other page is a first letter.
 claim never uses Reminders.each_file except [Evaluation.each_file]
 claim never uses letter.reminder except [Reminders.each_file]
 claim never uses letter.lay_out except [letter.page, letter.reminder]
