@@ -1,8 +1,7 @@
 import random
-import ./fixtures { clients_of, holding, june_audit }
+import ./fixtures { cash_plan, clients_of, holding, june_audit, sources_of }
 import ./money { Chf }
-import ./record { Sources }
-import ./sample { Plan }
+import ./sample
 
 // Ways in which a book can be wrong, each with the record's words for it if it defeats the limit.
 table Flaw          | warning: Str? {
@@ -44,10 +43,7 @@ fn audit_of(book: [Entry], seed: Str) -> (Text, Bool) {
     if error > 0 { too_high += error } else { too_low -= error }
   }
 
-  plan = Plan { interval: 200_000, negative_interval: 200_000, zero_every: none }
-  plans: Map<Text, Plan> = Map.of_pairs([("cash", plan)])
-  sources = Sources { seed, plans, holdings_hash: "", mailing_hash: "", plan_hash: "" }
-  drawn = Pack.new(holdings, clients_of([]), sources)
+  drawn = Pack.new(holdings, clients_of([]), sources_of(seed, cash_plan(200_000)))
   for line in drawn.walks.flat_map(walk => walk.lines).filter(one => one.is_selected()) {
     at = line.holding.id.to_int() else panic("a holding's id is its position")
     answers.add("ann", line.holding.id, book[at].truth)

@@ -1,4 +1,4 @@
-import ./fixtures { line, replies_of, walk }
+import ./fixtures { largest, line, replies_from_ann, walk }
 
 test "a sampled holding is agreed, different or open, and a confirmed unsampled one is extra" {
   lines = [
@@ -10,7 +10,7 @@ test "a sampled holding is agreed, different or open, and a confirmed unsampled 
     line("ann", "F", 5, hits: 0),
     line("bo", "A", 5, hits: 1),
   ]
-  answers = replies_of([("A", 5), ("B", 0), ("D", 5), ("E", 6)])
+  answers = replies_from_ann([("A", 5), ("B", 0), ("D", 5), ("E", 6)])
   found = of_walks([walk(:positive, 1000, lines)], answers)
   expect found.map(one => "{one.holding.id} {one.status.name} {one.difference} {one.projected}")
     == [
@@ -34,7 +34,7 @@ fn projection(value: Chf, confirmed: Chf, interval: Int, other_hits: Int = 0) ->
   }
 
   lines = [line("ann", "A", value, hits: 1), line("ann", "B", value, other_hits)]
-  found = of_walks([walk(stratum, interval, lines)], replies_of([("A", confirmed)]))
+  found = of_walks([walk(stratum, interval, lines)], replies_from_ann([("A", confirmed)]))
   (found[0].difference, found[0].projected)
 }
 
@@ -58,8 +58,6 @@ test "a large holding isn't scaled, and nor is one in a stratum with nothing uns
   expect projection(3, 2, 1000, other_hits: 1) == (1, 1)
   expect projection(0, 2, 3, other_hits: 1) == (-2, -2)
 }
-
-const largest: Chf = 92_233_720_368_547_758.07
 
 test "a projection is exact up to the largest total, and is refused above it" {
   expect projection(largest - 0.01, 0, Int.max_value()) == (largest - 0.01, largest)

@@ -1,9 +1,9 @@
 // The command line. The other tests that run the real main are in end_to_end/, by subject.
 import server/scenarios { CommandResult, run_command, write_file }
 import ./end_to_end/harness {
-  command, example_draw, files_under, inputs_and_date, replies_header, saved, with_example,
-  with_tool,
+  command, example_draw, files_under, inputs_and_date, saved, with_example, with_tool,
 }
+import ./fixtures { replies_header }
 
 type Keystroke = letter | space | umlaut | emoji | latin_1 | half_an_umlaut | private_use
 type Keystrokes = List<Keystroke> where it.size <= 4

@@ -1,6 +1,7 @@
 import ./findings { TooLarge }
-import ./fixtures { Answered, SmallPlan, holdings_of, line, plans_of, replies_of, replies_to, walk }
-import ./money { Chf }
+import ./fixtures {
+  Answered, SmallPlan, largest, line, replies_from_ann, replies_in, walk, walks_of,
+}
 
 fn centimes_of(sums: Figures) -> (Int, Int, Int?) {
   (sums.found.units, sums.projected.units, sums.upper_limit.map(limit => limit.units))
@@ -9,7 +10,7 @@ fn centimes_of(sums: Figures) -> (Int, Int, Int?) {
 test "the scaled differences get their factors largest first, in each direction" {
   ids: [Str] = ["A", "B", "C", "D", "E", "F", "G", "H", "I"]
   lines = ids.map(id => line("ann", id, 50, hits: 1)) + [line("ann", "J", 50, hits: 0)]
-  answers = replies_of([
+  answers = replies_from_ann([
     ("A", 47),
     ("B", 42),
     ("C", 49),
@@ -30,38 +31,35 @@ test "only a positive or negative stratum with an unsampled holding counts for t
   complete = walk(:positive, 900, [line("ann", "A", 5, hits: 1)])
   overdrafts = walk(:negative, 70, [line("ann", "B", -0.10, hits: 0)])
   zeros = walk(:zero, 800, [line("ann", "C", 0, hits: 0)])
-  answers = replies_of([("A", 5), ("B", -0.10)])
+  answers = replies_from_ann([("A", 5), ("B", -0.10)])
   expect Outcome.new([complete, overdrafts, zeros], answers).too_low.upper_limit == 2.10
   expect Outcome.new([complete, zeros], answers).too_low.upper_limit == 0
   expect Outcome.new([], answers).too_low.upper_limit == 0
 }
 
-const largest: Chf = 92_233_720_368_547_758.07
-
 test "a sum above the largest total is refused" {
   walks = [walk(:zero, 1, [line("ann", "A", 0, hits: 1), line("ann", "B", 0, hits: 1)])]
-  expect Outcome.new(walks, replies_of([("A", largest), ("B", -largest)])).too_low.upper_limit
+  expect Outcome.new(walks, replies_from_ann([("A", largest), ("B", -largest)])).too_low.upper_limit
     == largest
-  expect Outcome.new(walks, replies_of([("A", largest), ("B", 0.01)])) fails TooLarge {}
+  expect Outcome.new(walks, replies_from_ann([("A", largest), ("B", 0.01)])) fails TooLarge {}
 }
 
 test "a limit above the largest total is refused, but only once it's known" {
   lines = [line("ann", "A", 1, hits: 1), line("ann", "B", 1, hits: 0)]
   third = Int.max_value() / 3
-  expect Outcome.new([walk(:positive, third, lines)], replies_of([
+  expect Outcome.new([walk(:positive, third, lines)], replies_from_ann([
     ("A", 1),
     ("B", 1.01),
   ])).too_low.upper_limit == largest
-  expect Outcome.new([walk(:positive, third + 1, lines)], replies_of([("A", 1)])) fails TooLarge {}
-  expect Outcome.new([walk(:positive, third + 1, lines)], replies_of([])).too_low.upper_limit
+  expect Outcome.new([walk(:positive, third + 1, lines)], replies_from_ann([
+    ("A", 1),
+  ])) fails TooLarge {}
+  expect Outcome.new([walk(:positive, third + 1, lines)], replies_from_ann([])).too_low.upper_limit
     is none
 }
 
-fn walks_of(book: [Answered], bonds: SmallPlan, cash: SmallPlan) -> List<Walk> {
-  sample.draw(holdings_of(book.map(entry => entry.position)), plans_of(bonds, cash), "seed")
-}
-
-// The three figures, slowly and from the ticket's words. `sign` is 1 for books that are too high.
+// The three figures, worked out slowly by the steps in evaluation_method.txt. `sign` is 1 for books
+// that are too high.
 fn model(book: [Answered], bonds: SmallPlan, cash: SmallPlan, sign: Int) -> (Int, Int, Int?) {
   lines = walks_of(book, bonds, cash).flat_map(walked => walked.lines)
   is_sampled =
@@ -115,7 +113,7 @@ test "the figures are those of a plain model" (
   cash: SmallPlan,
 ) {
   book = if each(true, false) { completed(drawn) } else { drawn }
-  sums = Outcome.new(walks_of(book, bonds, cash), replies_to(book))
+  sums = Outcome.new(walks_of(book, bonds, cash), replies_in(book))
   expect centimes_of(sums.too_high) == model(book, bonds, cash, sign: 1)
   expect centimes_of(sums.too_low) == model(book, bonds, cash, sign: -1)
 }
@@ -125,7 +123,7 @@ test "the agreed, different and open holdings make up the sample" (
   plan: SmallPlan,
 ) {
   walks = walks_of(book, plan, plan)
-  sums = Outcome.new(walks, replies_to(book))
+  sums = Outcome.new(walks, replies_in(book))
   expect totals.of_walks(walks).sampled == Tally {
     count: sums.agreed.count + sums.different.count + sums.open.count,
     value: sums.agreed.value + sums.different.value + sums.open.value,
@@ -138,7 +136,7 @@ test "differences in the other direction change no figure" (
 ) {
   book = completed(drawn)
   walks = walks_of(book, plan, plan)
-  both = Outcome.new(walks, replies_to(book))
+  both = Outcome.new(walks, replies_in(book))
   only_high = book.map(entry => Answered {
     ..entry,
     confirmed: entry.confirmed.map(amount => min(amount, entry.position.centimes)),
@@ -149,6 +147,6 @@ test "differences in the other direction change no figure" (
     confirmed: entry.confirmed.map(amount => max(amount, entry.position.centimes)),
   })
 
-  expect Outcome.new(walks, replies_to(only_high)).too_high == both.too_high
-  expect Outcome.new(walks, replies_to(only_low)).too_low == both.too_low
+  expect Outcome.new(walks, replies_in(only_high)).too_high == both.too_high
+  expect Outcome.new(walks, replies_in(only_low)).too_low == both.too_low
 }

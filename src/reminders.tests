@@ -1,20 +1,15 @@
 import ./fixtures {
-  Answered, Owner, SmallPlan, clients_of, holdings_of, june_audit, line, plans_of, replies_of,
-  replies_to, walk,
+  Answered, Owner, SmallPlan, clients_of, files_saved, holdings_in, june_audit, line,
+  replies_from_ann, replies_in, walk, walks_of,
 }
 import ./money { Chf }
 import ./replies { Replies }
 import ./sample { Walk }
 
-fn files_of(walks: [Walk], answers: Replies, no_mail: [Owner]) -> Map<Text, Text> {
+fn reminder_files(walks: [Walk], answers: Replies, no_mail: [Owner]) -> Map<Text, Text> {
   post = Mailing.new(walks.flat_map(one => one.lines), clients_of(no_mail))
   due = Reminders.new(post, findings.of_walks(walks, answers))
-  var files = Map<Text, Text>()
-  due.each_file(june_audit(), (name, contents) => {
-    expect not files.has(name)
-    files[name] = contents
-  })
-
+  files = files_saved(save => due.each_file(june_audit(), save))
   expect due.summary() == "Reminders: {files.size}."
   files
 }
@@ -22,7 +17,7 @@ fn files_of(walks: [Walk], answers: Replies, no_mail: [Owner]) -> Map<Text, Text
 // Ann's A and B are sampled, and her C isn't.
 fn reminders_to_ann(amounts: [(Str, Chf)], no_mail: [Owner] = []) -> List<Text> {
   lines = [line("ann", "A", 5, hits: 1), line("ann", "B", 5, hits: 1), line("ann", "C", 5, hits: 0)]
-  files_of([walk(:positive, 1000, lines)], replies_of(amounts), no_mail).keys()
+  reminder_files([walk(:positive, 1000, lines)], replies_from_ann(amounts), no_mail).keys()
 }
 
 test "a client gets one reminder, however many of their holdings are open" {
@@ -47,8 +42,8 @@ test "just those who owe an answer get their own letter again, whatever else the
   plan: SmallPlan,
   no_mail: List<Owner>,
 ) {
-  holdings = holdings_of(book.map(entry => entry.position))
-  walks = sample.draw(holdings, plans_of(plan, plan), "seed")
+  holdings = holdings_in(book)
+  walks = walks_of(book, plan, plan)
   lines = walks.flat_map(one => one.lines)
   sampled = lines.filter(one => one.hits > 0).map(one => one.holding)
   unanswered =
@@ -63,5 +58,5 @@ test "just those who owe an answer get their own letter again, whatever else the
     }
   }
 
-  expect files_of(walks, replies_to(book), no_mail) == expected
+  expect reminder_files(walks, replies_in(book), no_mail) == expected
 }

@@ -1,9 +1,9 @@
 import csv
 import ./fixtures {
-  Answered, Owner, SmallPlan, clients_of, holdings_of, line, plans_of, replies_of, rows_of, walk,
+  Answered, Owner, SmallPlan, clients_of, line, replies_from_ann, replies_in, rows_of, walk,
+  walks_of,
 }
 import ./references
-import ./sample
 
 test "the extras come last, by client id and holding id, under their clients' references" {
   positive = [
@@ -13,7 +13,7 @@ test "the extras come last, by client id and holding id, under their clients' re
     line("bo", "B", 2, hits: 0),
   ]
   negative = [line("ann", "M", -1, hits: 0), line("ann", "N", -1, hits: 0)]
-  var answers = replies_of([("A", 6), ("Z", 1), ("M", -3)])
+  var answers = replies_from_ann([("A", 6), ("Z", 1), ("M", -3)])
   answers.add("bo", "B", 0)
   found =
     findings.of_walks([walk(:positive, 1000, positive), walk(:negative, 1000, negative)], answers)
@@ -31,11 +31,10 @@ test "the results begin with the rows of selection.csv, and go on with just the 
   plan: SmallPlan,
   no_mail: List<Owner>,
 ) {
-  walks = sample.draw(holdings_of(book.map(entry => entry.position)), plans_of(plan, plan), "seed")
+  walks = walks_of(book, plan, plan)
   post = Mailing.new(walks.flat_map(walked => walked.lines), clients_of(no_mail))
   asked = references.by_client(post)
-  found = findings.of_walks(walks, fixtures.replies_to(book))
-    .filter(one => asked.has(one.holding.client_id))
+  found = findings.of_walks(walks, replies_in(book)).filter(one => asked.has(one.holding.client_id))
   selection = csv.rows(control_lists.selection(post), ';')
   rows = csv.rows(results(post, found), ';')
   expect rows.size == found.size + 1
@@ -53,7 +52,7 @@ test "each figure is in its own column, and an unknown limit is empty" {
     line("ann", "C", 2, hits: 1),
     line("ann", "D", 1, hits: 0),
   ]
-  answers = replies_of([("A", 5), ("B", 3), ("C", 5)])
+  answers = replies_from_ann([("A", 5), ("B", 3), ("C", 5)])
   cash = walk(:positive, 1000, lines)
   silent = walk(:positive, 1000, [line("bo", "A", 70, hits: 1)])
   by_category = Map.of_pairs([(Text("cash"), Outcome.new([cash], answers))])

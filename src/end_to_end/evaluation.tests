@@ -1,9 +1,9 @@
 // What an evaluation of the replies prints, and the two sheets that it saves.
 import server/scenarios { CommandResult, run_command, write_file }
-import ../fixtures { rows_of }
+import ../fixtures { columns_of, replies_header, rows_of }
 import ./harness {
-  cells, command, example_draw, example_drawn, example_sampled, files_under, holdings_file,
-  replies_header, saved, with_example, with_tool, write_inputs,
+  command, example_draw, example_drawn, example_sampled, files_under, holdings_file, saved,
+  with_example, with_tool, write_inputs,
 }
 
 const limits: [Str] = ["category", "too_high_upper_limit_chf", "too_low_upper_limit_chf"]
@@ -24,9 +24,9 @@ test "an untouched selection.csv leaves every holding open, and the pack as it i
     expect files_under("first").keys().sorted() == ["evaluation.csv", "record.txt", "results.csv"]
     expect rows_of(saved("first/results.csv"))
       == rows_of(saved("pack/selection.csv")).map(row => "{row};open;;")
-    expect cells("first/evaluation.csv", ["scope", "open", "open_chf"]).last()
+    expect columns_of(saved("first/evaluation.csv"), ["scope", "open", "open_chf"]).last()
       == "total;7;2489682.50"
-    expect cells("first/evaluation.csv", limits)
+    expect columns_of(saved("first/evaluation.csv"), limits)
       == ["Cash;;", "Precious metals;;", "Securities;;", ";;"]
     expect run_command("{example_draw} --replies pack/selection.csv --out pack").exit_code == 3
     expect files_under("pack") == pack_files
@@ -56,7 +56,7 @@ test "replies to letters and follow-ups are projected, and give upper limits" wi
         + "Books too low: found CHF 163.00, projected 188.00, upper limit 3'000'225.50.\n",
     }
 
-    expect cells("second/results.csv", differences) == [
+    expect columns_of(saved("second/results.csv"), differences) == [
       "'1001-20;different;6000.00;6000.00",
       "'1002-02;different;500.00;500.00",
       "'1003-01;different;-25.00;-50.00",
@@ -68,7 +68,7 @@ test "replies to letters and follow-ups are projected, and give upper limits" wi
     ]
     expect rows_of(saved("second/results.csv")).last()
       == "L0002;C1002;'1002-20;Securities;Obligations 1.5% 2031;611400.00;611500.00;extra;-100.00;-100.00"
-    expect cells("second/evaluation.csv", limits) == [
+    expect columns_of(saved("second/evaluation.csv"), limits) == [
       "Cash;1500500.00;1500125.50",
       "Precious metals;750000.00;750000.00",
       "Securities;3058480.93;3000100.00",
@@ -100,10 +100,10 @@ test "an open holding withholds the limits of its category and the whole" with s
         + "Books too low: found CHF 0.00, projected 0.00, upper limit not yet known.\n",
     }
 
-    statuses = cells("results/results.csv", ["holding_id", "status"])
+    statuses = columns_of(saved("results/results.csv"), ["holding_id", "status"])
     expect statuses.has("'1003-01;open") and statuses.has("'1001-30;extra")
     expect not saved("results/results.csv").contains("1001-01")
-    expect cells("results/evaluation.csv", limits)
+    expect columns_of(saved("results/evaluation.csv"), limits)
       == ["Cash;;", "Precious metals;750000.00;750000.00", "Securities;4750000.00;3000000.00", ";;"]
   })
 }
@@ -141,7 +141,7 @@ test "the whole's limit ranks the differences of all categories together" with s
           + "Books too low: found CHF 0.00, projected 0.00, upper limit 600'000'000.00.\n",
       }
 
-    expect cells("results/evaluation.csv", limits[..2])
+    expect columns_of(saved("results/evaluation.csv"), limits[..2])
       == ["Bonds;775007165.39", "Loans;240141278.94", ";775131897.41"]
   })
 }
@@ -170,7 +170,7 @@ test "the holdings 007 and 7 are told apart, and their differences don't offset"
           + "Books too low: found CHF 50.00, projected 50.00, upper limit 50.00.\n",
       }
 
-    expect cells("results/results.csv", differences)
+    expect columns_of(saved("results/results.csv"), differences)
       == ["'007;different;50.00;50.00", "7;different;-50.00;-50.00", "z;agreed;0.00;0.00"]
   })
 }

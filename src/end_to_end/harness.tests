@@ -1,6 +1,6 @@
 // Runs the real main on a simulated machine, for the tests in this folder and in main.tests.
-import csv
 import server/scenarios { CommandResult, read_file, run_command, write_file }
+import ../fixtures { replies_header }
 import ../main
 
 pub const plan_file = "category,interval,negative_interval,zero_every\ncash,1000000,10,none\n"
@@ -51,8 +51,6 @@ pub fn draw_from(holdings: [Text], clients: [Text]) -> CommandResult {
   run_command("{command} --seed year-end --out pack")
 }
 
-pub const replies_header = "client_id,holding_id,value_chf,confirmed_chf\n"
-
 pub const example = embed "../../example/"
 pub const example_draw = "{command} --seed 2026-year-end"
 
@@ -86,16 +84,6 @@ pub fn files_under(folder: Str) -> Map<Text, List<u8>> {
   }
 
   found
-}
-
-// These columns of each of a saved sheet's rows.
-pub fn cells(path: Str, columns: [Str]) -> List<Text> {
-  var reader = csv.named_reader(saved(path), ';'), rows = List<Text>()
-  while reader.next() {
-    rows.push(columns.map(name => Text(reader.get(name) else panic("no column {name}"))).join(";"))
-  }
-
-  rows
 }
 
 pub fn reminders_in(folder: Str) -> List<Text> { files_under("{folder}/reminders").keys().sorted() }

@@ -1,7 +1,8 @@
 // A name, an address and a --reply-to keep their lines in a letter, whatever splits them.
 import unicode
 import server/scenarios { CommandResult, run_command, write_file }
-import ./harness { cells, command, inputs_and_date, mailing_file, saved, with_tool, write_inputs }
+import ../fixtures { columns_of }
+import ./harness { command, inputs_and_date, mailing_file, saved, with_tool, write_inputs }
 
 // The lines of a letter's recipient, and those of its reply address.
 fn addresses_in(path: Str) -> List<List<Text>> {
@@ -79,7 +80,7 @@ test "any line break starts a line of either address, and blank lines are left o
       expect addresses_in(page) == [name_lines + address_lines, given_first + reply_lines]
     }
 
-    expect cells("pack/checklist.csv", ["name"]) == [unicode.trim(name)]
+    expect columns_of(saved("pack/checklist.csv"), ["name"]) == [unicode.trim(name)]
   })
 }
 
@@ -92,6 +93,6 @@ test "an address's lines are trimmed, and those of a name or a --reply-to aren't
       ["Anna Muster", " Peter Muster", "Seestrasse 12", "8002 Zürich"],
       ["Auditors", "Bern", "Postfach ", " 7"],
     ]
-    expect cells("pack/checklist.csv", ["address"]) == ["Seestrasse 12, 8002 Zürich"]
+    expect columns_of(saved("pack/checklist.csv"), ["address"]) == ["Seestrasse 12, 8002 Zürich"]
   })
 }

@@ -1,7 +1,8 @@
 // A no_mail row is refused if it seems to be meant for a client whose id it nearly has.
 import server/scenarios { CommandResult, run_command, write_file }
 import ../mailing
-import ./harness { cells, draw_from, example_draw, files_under, saved, with_example, with_tool }
+import ../fixtures { columns_of }
+import ./harness { draw_from, example_draw, files_under, saved, with_example, with_tool }
 
 fn near_miss_on(line: Int) -> CommandResult {
   CommandResult {
@@ -75,7 +76,7 @@ test "other ids that differ only in case are different clients" with scenarios {
     }
 
     expect saved("pack/letters/L0001.html").contains("<div>Anna Muster</div>")
-    expect cells("pack/follow-up.csv", ["name"]) == ["Alex Example"]
+    expect columns_of(saved("pack/follow-up.csv"), ["name"]) == ["Alex Example"]
   })
 }
 

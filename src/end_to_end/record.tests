@@ -2,9 +2,10 @@
 import json
 import shlex
 import server/scenarios { CommandResult, run_command, write_file }
+import ../fixtures { replies_header }
 import ./harness {
-  command, evaluate_example, files_under, inputs_and_date, plan_file, replies_header, saved,
-  with_example, with_tool,
+  command, evaluate_example, files_under, inputs_and_date, plan_file, saved, with_example,
+  with_tool,
 }
 
 table Piece | text: Str {

@@ -1,10 +1,10 @@
 // Each selected client has one reference, in their letter, in the lists and in the replies.
 import csv
 import server/scenarios { CommandResult, run_command, write_file }
-import ../fixtures { Owner, heading_rows, rows_of }
+import ../fixtures { Owner, heading_rows, replies_header, rows_of }
 import ./harness {
-  command, draw_from, example_draw, example_sampled, files_under, reminders_in, replies_header,
-  saved, with_example, with_tool, write_inputs,
+  command, draw_from, example_draw, example_sampled, files_under, reminders_in, saved, with_example,
+  with_tool, write_inputs,
 }
 
 const wrong_reference = "reference isn't this client's in this run"

@@ -1,8 +1,8 @@
 // Who is reminded with --remind, and what their reminder says.
 import server/scenarios { CommandResult, run_command }
+import ../fixtures { columns_of }
 import ./harness {
-  cells, evaluate_example, example_draw, example_sampled, files_under, reminders_in, saved,
-  with_example,
+  evaluate_example, example_draw, example_sampled, files_under, reminders_in, saved, with_example,
 }
 
 // Only the no-mail client has answered.
@@ -115,7 +115,7 @@ test "a no-mail client's open holdings call for no reminder" with scenarios {
     expect run_command("{example_draw} --out pack").exit_code == 0
     expect run_command("{example_draw} --replies pack/selection.csv --remind --out first").stdout
       .ends_with("\nReminders: 4.\n")
-    expect cells("first/results.csv", ["reference", "status"]).has("F0001;open")
+    expect columns_of(saved("first/results.csv"), ["reference", "status"]).has("F0001;open")
     expect reminders_in("first") == ["L0001.html", "L0002.html", "L0003.html", "L0004.html"]
   })
 }

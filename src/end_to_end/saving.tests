@@ -3,7 +3,8 @@ import unix
 import server/scenarios {
   CommandResult, check_all_or_nothing, check_concurrent, read_file, run_command, write_file,
 }
-import ./harness { command, files_under, holdings_file, replies_header, saved, with_tool }
+import ../fixtures { replies_header }
+import ./harness { command, files_under, holdings_file, saved, with_tool }
 
 type Ticks = Int where 0 <= it <= 100
 
