@@ -1,8 +1,10 @@
 #!/usr/bin/env python3
-"""Runs the built program on a large book, and checks its pack as a second auditor would.
+"""Runs the built program on a large book, and checks what it writes as a second auditor would.
 
 The draw is repeated, and replies to it are evaluated, from the steps in record.txt, with none of the
-program's code. To try another size, pass the number of holdings.
+program's code. Each reminder is compared with the pack's letter. A function named repeat_* works out
+what's due, and one named check_* compares the program's files with that. To try another size, pass
+the number of holdings.
 """
 import csv
 import hashlib
@@ -44,7 +46,7 @@ def read_sheet(name, folder="pack"):
         return list(csv.DictReader(file, delimiter=";"))
 
 
-def make_inputs():
+def write_inputs():
     rng = random.Random(1)
     mail = {f"C{n}": rng.choice(["send"] * 9 + ["no_mail"]) for n in range(HOLDING_COUNT // 10)}
     clients, categories = list(mail), list(PLANS)
@@ -175,7 +177,7 @@ def check_references():
         assert row["reference"] == references[row["client_id"]], row
 
 
-def make_replies(holdings, selected, silent):
+def write_replies(file, holdings, selected, silent=()):
     """Answers for every sampled holding that isn't in `silent`, and for some of its client's others."""
     rng = random.Random(2)
     asked = {client for client, id, _, _ in holdings if id in selected}
@@ -184,12 +186,15 @@ def make_replies(holdings, selected, silent):
                  if id not in silent and (id in selected or client in asked and rng.random() < 0.1)}
     rows = [(client, id, francs(value), francs(confirmed[id]) if id in confirmed else "")
             for client, id, _, value in holdings if client in asked]
-    write_csv("replies.csv", "client_id holding_id value_chf confirmed_chf", rows)
-    return confirmed
+    write_csv(file, "client_id holding_id value_chf confirmed_chf", rows)
+    return SimpleNamespace(file=file, confirmed=confirmed, silent=silent)
 
 
-def compare(holdings, selected, confirmed, partial):
-    """Yields what's known of each holding that's sampled or confirmed."""
+def repeat_findings(holdings, selected, confirmed, partial):
+    """Yields what's known of each holding that's sampled or confirmed.
+
+    `partial` has the category and stratum of every unsampled holding.
+    """
     for client, id, category, value in holdings:
         if id not in selected and id not in confirmed:
             continue
@@ -206,7 +211,8 @@ def compare(holdings, selected, confirmed, partial):
                               difference=difference, size=size, is_scaled=is_scaled)
 
 
-def evaluation_row(findings, partial):
+def repeat_figures(findings, partial):
+    """Returns the cells that evaluation.csv should have for these findings."""
     row = {}
     for status in ["agreed", "different", "open"]:
         values = [finding.value for finding in findings if finding.status == status]
@@ -227,12 +233,12 @@ def evaluation_row(findings, partial):
     return row
 
 
-def check_evaluation(out, holdings, selected, silent=()):
-    confirmed = make_replies(holdings, selected, silent)
-    run(out, "--replies", "replies.csv")
+def check_evaluation(out, holdings, selected, replies):
+    run(out, "--replies", replies.file)
     partial = {(category, stratum_of(value))
                for _, id, category, value in holdings if id not in selected}
-    findings = {finding.id: finding for finding in compare(holdings, selected, confirmed, partial)}
+    findings = {finding.id: finding
+                for finding in repeat_findings(holdings, selected, replies.confirmed, partial)}
 
     expected = read_sheet("selection.csv")
     references = {row["client_id"]: row["reference"] for row in expected}
@@ -246,26 +252,25 @@ def check_evaluation(out, holdings, selected, silent=()):
         row |= {"status": finding.status, "difference_chf": "", "projected_chf": ""}
         if finding.status != "open":
             projected = -finding.size if finding.difference < 0 else finding.size
-            row |= {"confirmed_chf": francs(confirmed[finding.id]),
+            row |= {"confirmed_chf": francs(replies.confirmed[finding.id]),
                     "difference_chf": francs(finding.difference), "projected_chf": francs(projected)}
     assert extras and read_sheet("results.csv", out) == expected
 
     expected = [{"category": category, "scope": "category"}
-                | evaluation_row([one for one in findings.values() if one.category == category],
+                | repeat_figures([one for one in findings.values() if one.category == category],
                                  [group for group in partial if group[0] == category])
                 for category in sorted(PLANS)]
-    expected.append({"category": "", "scope": "total"} | evaluation_row(findings.values(), partial))
+    expected.append({"category": "", "scope": "total"} | repeat_figures(findings.values(), partial))
     assert read_sheet("evaluation.csv", out) == expected
     assert all(path.stat().st_mode & 0o077 == 0 for path in [Path(out), *Path(out).iterdir()])
 
 
-def check_reminders(holdings, mail, selected):
-    silent = set(sorted(selected)[::3])
-    check_evaluation("many_open", holdings, selected, silent)
-    run("reminded", "--replies", "replies.csv", "--remind")
-    subprocess.run(["diff", "-rq", "--exclude=reminders", "many_open", "reminded"], check=True)
+def check_reminders(holdings, mail, replies, evaluated):
+    """`evaluated` is the folder of an evaluation of the same replies, without --remind."""
+    run("reminded", "--replies", replies.file, "--remind")
+    subprocess.run(["diff", "-rq", "--exclude=reminders", evaluated, "reminded"], check=True)
 
-    owing = {client for client, id, _, _ in holdings if id in silent}
+    owing = {client for client, id, _, _ in holdings if id in replies.silent}
     assert any(mail[client] == "no_mail" for client in owing)
     names = [f"{row['reference']}.html" for row in read_sheet("checklist.csv")
              if row["client_id"] in owing]
@@ -279,15 +284,20 @@ def check_reminders(holdings, mail, selected):
 
 
 def main():
-    holdings, mail = make_inputs()
+    holdings, mail = write_inputs()
     run("pack")
     selected = check_worksheet(holdings)
     check_sample(holdings, selected)
     check_letters(holdings, mail, selected)
     check_references()
-    check_evaluation("complete", holdings, selected)
-    check_evaluation("one_open", holdings, selected, silent={min(selected)})
-    check_reminders(holdings, mail, selected)
+
+    complete = write_replies("complete.csv", holdings, selected)
+    one_open = write_replies("one_open.csv", holdings, selected, silent={min(selected)})
+    many_open = write_replies("many_open.csv", holdings, selected, silent=set(sorted(selected)[::3]))
+    check_evaluation("complete", holdings, selected, complete)
+    check_evaluation("one_open", holdings, selected, one_open)
+    check_evaluation("many_open", holdings, selected, many_open)
+    check_reminders(holdings, mail, many_open, evaluated="many_open")
 
     # Only its owner can read the pack, and a second run gives the same bytes.
     assert all(path.stat().st_mode & 0o077 == 0 for path in [Path("pack"), *Path("pack").rglob("*")])
