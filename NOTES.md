@@ -46,9 +46,6 @@ None.
   evaluation refuses such a row too.
 
 ### The draw
-- In each category, negative and zero values have strata of their own, each with its running total
-  and its start, so they never offset the positive values. Negative values are weighted by their
-  size. Zero values have no weight, so the plan takes every Nth of them, or none.
 - A category whose total is below its interval may have nothing selected. A file with no holdings
   gives a pack with no letters.
 
@@ -63,9 +60,8 @@ None.
 - Each line of an address loses the spaces around it, and a U+FEFF that begins the address is dropped.
   The lines of a name or a `--reply-to` aren't trimmed.
 - The lists show a name with its line breaks, and an address with commas between its lines.
-- The sheets have semicolons and a byte-order mark, for a Swiss spreadsheet. A cell that it would run
-  as a formula, or an id that it might read as another number, such as 007 or e1, gets a `'` in front,
-  which isn't part of the id.
+- The sheets have semicolons and a byte-order mark, for a Swiss spreadsheet. An id that it might read
+  as another number, such as e1, gets a `'` in front, as 007 does.
 
 ### Replies and their evaluation
 - An id in the replies means the one that the sheets write that way, if the holdings have it, and

@@ -1,33 +1,56 @@
 # Audit Sample Letter Packs
 
-`letterpack` draws a repeatable, value-weighted sample from a list of holdings, and writes
-confirmation letters, control lists and a record of the selection. In each category it steps through
-the running total at a fixed interval, from a start that the seed decides. Once the replies are in, it
-evaluates them, and can remind the clients who haven't answered.
+`letterpack` is a command for auditors who ask a sample of a bank's clients to confirm what they hold.
+It draws the sample from a list of holdings, and writes a *pack*: a folder with a letter for each
+selected client, lists for tracking the replies, and a record from which anyone can repeat the draw.
+Once the replies are in, it evaluates them, and can remind the clients who haven't answered.
 
-## Running it
-Build it with `stet build`, and try it on the files in example/:
+## How the sample is drawn
+The command adds up the holdings one after another, and selects the holding that it has reached each
+time the running total has grown by a fixed amount. That amount is the *interval*, and you choose it
+for each category in a *plan*. With an interval of CHF 500'000, a holding of 50'000 has one chance in
+ten, and one of 500'000 or more is always selected. A text that you choose, the *seed*, decides where
+in the first interval the selection starts.
 
+Each category's positive, negative and zero values are sampled separately, so they never offset each
+other. Each such group is a *stratum* (plural *strata*), with its own running total, interval and
+start. Negative values, such as overdrafts, count by their size. Zero values have no size, so the plan
+takes every Nth of them, or none.
+
+A client with a selected holding gets a letter. If they're marked for no mail, they go on a follow-up
+list instead, and nobody is asked in their place. Each letter and follow-up has a *reference*, which
+counts up from L0001 or F0001 in order of client id.
+
+## Drawing a pack
+From the project's folder, build the command and try it on the files in example/:
+
+    stet build
     tmp/main --holdings example/holdings.csv --mailing example/mailing.csv --plan example/plan.csv \
       --seed 2026-year-end --as-of 2026-12-31 --bank "Example Private Bank" \
       --reply-to "Example Audit AG" --reply-to "8010 Zürich" --out tmp/pack
 
-It writes the files that are kept in example/pack, and prints:
+That creates tmp/pack, with the same files as example/pack, and prints:
 
     Sampled 7 of 14 holdings, CHF 2'489'682.50 of 3'574'535.10.
     Letters: 4. No-mail clients to follow up: 1.
 
-For a real audit, choose the seed after the bank has handed over the holdings, since whoever knows it
-can predict the sample. Running the same command into another folder gives the same files, byte for
-byte.
+`--as-of` is the day on which the holdings were valued, and `--bank` heads each letter. `--reply-to` is
+given once for each line of the auditors' address. `--out` names a folder that doesn't exist yet.
+Running the same command into another folder gives the same files, byte for byte.
 
-It exits with 1 for a mistake in a file, which it names with the line, 2 for a wrong option or a file
-that can't be read, and 3 if the pack can't be saved, as when the folder already exists. If the
-pack was saved and only the summary can't be printed, it exits with 101, or 141 for a closed pipe.
+For a real audit:
+- **Choose the seed after the bank has handed over the holdings,** since whoever knows it can predict
+  the sample.
+- **Compare the whole with the bank's ledger.** That's the last amount on the first printed line. A
+  file that's cut inside its last amount is accepted, so 9'870.45 can be read as 9.
+- **Print a long letter first,** and have a native speaker read the wording in src/wording.stet.
+  Nothing checks how a letter or a reminder looks in print, whether your browser repeats the table's
+  heading on each page, or whether the address fits your envelopes.
 
-## What it reads
-Three UTF-8 CSV files with a header row, separated by commas or semicolons. Amounts are in francs, as
-in `1234.5` or `-1'234.50`.
+### The files that it reads
+The holdings, the mailing instructions and the plan are UTF-8 CSV files with a header row, separated
+by commas or semicolons. Two columns of the same name are refused, even if the command doesn't use
+them. Amounts are in francs, as in `1234.5` or `-1'234.50`.
 
 | File | Column | Meaning |
 |-|-|-|
@@ -41,12 +64,13 @@ in `1234.5` or `-1'234.50`.
 | | `mail` | `send` or `no_mail` |
 | | `note` | Shown on the auditors' lists, and never in a letter. The column is optional |
 | plan | `category` | One row for each |
-| | `interval` | The step through the positive values |
-| | `negative_interval` | The step through the negative values. It's at most `interval`, which empty means too. `0.01` selects them all |
-| | `zero_every` | N selects every Nth holding of zero value, so `1` selects them all. Or `none` |
+| | `interval` | The interval for the positive values |
+| | `negative_interval` | The interval for the negative values. It can't be above `interval`, and is the same if it's empty. `0.01` selects them all |
+| | `zero_every` | N selects every Nth holding of zero value, so `1` selects them all. `none` selects none |
 
 In a name, an address or a `--reply-to`, each LF, CR or CR LF starts a new line of the letter, and
-blank lines are left out. A line break in `--bank` exits with 2.
+blank lines are left out. A line break in `--bank` is refused. An address of only the invisible
+character U+200B isn't refused as empty, so its letter has a name and no address.
 
 A `no_mail` row whose id has no holdings is refused if it nearly matches the id of a `send` client who
 has some, whether or not they're selected. That check reads A to Z as a to z, and drops the invisible
@@ -54,11 +78,12 @@ U+200B and U+FEFF. Ids are otherwise compared exactly. **Other slips in an id ar
 `no_mail` under C1O01, C1001 can still get a letter.
 
 Two stray quotes can make one cell of the rows between them, so a cell that seems to contain other
-rows is refused. That check goes by the cell's shape, and has two limits. It can refuse an honest
-cell of several lines, which is read once you join its lines. And it can miss a swallowed mailing row
-whose `mail` cell is also invalid.
+rows is refused. That check goes by the cell's shape, so it can be wrong either way:
+- It can refuse an honest cell of several lines, which is read once you join its lines. That can even
+  happen to the pack's own selection.csv, if a description has several lines and many semicolons.
+- It can miss a swallowed mailing row whose `mail` cell is also invalid.
 
-## What it writes
+### The files that it writes
 | In the new folder | Contents |
 |-|-|
 | letters/L0001.html, … | A letter for each selected client who takes mail, to print on A4 from a browser. Its reference heads the table of holdings on every page |
@@ -69,21 +94,25 @@ whose `mail` cell is also invalid.
 | reconciliation.csv | The sampled, unsampled and whole amounts, by category and in total |
 | record.txt | The seed, the reply address, the plan, the starts, the inputs' SHA-256 and the steps for repeating the draw |
 
-The sheets are CSV. A spreadsheet may take an id such as MAR1 for a date, and may round a long amount
-when it saves a CSV. Excel opens only the first 1,048,576 rows.
+The sheets are CSV. So that a spreadsheet won't change a cell or run it as a formula, they can put a
+`'` in front of it, as in `'007`, or inside it, as in `nom. 100,'-`. That mark isn't part of the text.
+When you repeat the draw, take a category from record.txt's tables, which have it without the mark.
+
+A spreadsheet may still take an id such as MAR1 for a date, and may round a long amount when it saves
+a CSV. Excel opens only the first 1,048,576 rows.
 
 Two million holdings take about 13 seconds and 2 GB of memory.
 
 ## Evaluating the replies
-Fill in `confirmed_chf` in a copy of selection.csv, for letters and follow-ups alike. Then give it as
-`--replies`, with the draw's own options and a new `--out`:
+As the answers come in, fill in `confirmed_chf` in a copy of selection.csv, for letters and follow-ups
+alike. Then give it as `--replies`, with the draw's own options and a new `--out`:
 
     tmp/main --holdings example/holdings.csv --mailing example/mailing.csv --plan example/plan.csv \
       --seed 2026-year-end --as-of 2026-12-31 --bank "Example Private Bank" \
       --reply-to "Example Audit AG" --reply-to "8010 Zürich" \
       --replies example/replies.csv --out tmp/results
 
-That repeats the draw, writes the files that are kept in example/results, and prints:
+That repeats the draw, writes the same files as example/results, and prints:
 
     Sampled 7 of 14 holdings, CHF 2'489'682.50 of 3'574'535.10.
     Agreed: 2. Different: 5. Open: 0. Extra: 1.
@@ -97,12 +126,16 @@ or of an unselected client, for a `reference` that isn't exactly the client's in
 `value_chf` that isn't the holding's, for a bad amount, and for a figure above
 CHF 92'233'720'368'547'758.07.
 
+**Keep one growing file of replies.** A run knows nothing of earlier ones, so a sampled holding whose
+row is left out is open again.
+
 **Only references that are filled in are checked,** so keep that column, and the rows that have no
 answer yet.
 
 The command doesn't read the pack, so a wrong seed or plan is noticed only if a row doesn't fit the
 new draw. Check that the evaluation's record.txt begins with the pack's.
 
+### What the results mean
 A sampled holding is `open` until it has a confirmed amount, and then `agreed` or `different`. An
 unsampled one with a confirmed amount is `extra`. A difference is the value minus the confirmed
 amount, so above zero the books are too high, for overdrafts too. Each direction has its own figures:
@@ -143,7 +176,7 @@ holding. After the evaluation's four lines, it prints:
 
 A reminder is the client's first letter with one more line, in bold above the subject. It keeps its
 reference, as in reminders/L0003.html, and doesn't show which holdings are open. If there are none to
-write, there's no reminders folder. Without `--replies`, `--remind` exits with 2.
+write, there's no reminders folder. Without `--replies`, `--remind` is refused.
 
 **A client who is marked for no mail isn't reminded,** so `Reminders: 0.` doesn't mean that nothing is
 open. Look in results.csv for open rows whose reference begins with F.
@@ -158,28 +191,79 @@ the reply address, compare the other lines, and check the address against one of
 
 Two million holdings that are all open, with 180,000 reminders, take about 10 seconds and 2.4 GB.
 
-## How it's checked
-The proofs cover what a successful run works out, from its seed and from the files as they were read.
-Reading those files, putting the results into letters and sheets, and saving them are only tested.
+## When a run fails
+| Exit code | Meaning |
+|-|-|
+| 1 | A file has a mistake. The message names the file and, for a mistake in a row, its line |
+| 2 | An option is wrong, or a file can't be read |
+| 3 | The output can't be saved, as when its folder already exists |
+| 101, or 141 for a closed pipe | The output was saved, but the summary can't be printed |
 
-**Proved** of a draw:
-- Each holding is counted once, unchanged, in the running total for its category and sign, in order of
-  client id and holding id.
+The output is built in a hidden, private folder beside it, named .partial-tree-of-NAME. **A killed run
+can leave client data there,** until the next run into that output. Exit 3 can leave that folder too.
+A review also found that exit 3 can leave a whole pack, if only the last sync to the disk fails.
+
+## What's proved and what's only tested
+A rule that's *proved* holds for every input, and `stet prove` checks that. A rule that's *only tested*
+holds on the cases that `stet test --scripts` tries. The tests that run the whole command are in
+src/main.tests and src/end_to_end/. test/second_auditor.py is a separate implementation of the
+record's steps, which checks the built command on 200,000 holdings.
+
+The proofs cover what a successful run works out, from its seed and from the files as they were read.
+Reading those files, putting the results into letters and sheets, and saving them are only tested. An
+evaluation and its reminders are proved against the draw that their own run repeats. Only the replies'
+rows tie it to the draw you mailed, so compare the two records.
+
+At run time, arithmetic never overflows silently. The command can read only its inputs, and write only
+its output folder and the hidden one beside it.
+
+### The sample can be repeated, and misses no large holding
+It's proved that:
+- Each holding is counted once, unchanged, in the running total of its stratum, in order of client id
+  and holding id.
 - The intervals, weights and starts are those that the steps in record.txt give. A holding is selected
   exactly when a selection point falls in its part of the running total.
 - Every holding at least as large as its interval is selected, and so is every overdraft that large.
-- The sampled total is that of the selected holdings. The sampled and unsampled totals add up exactly
-  to the whole, in value and in number.
+
+It's only tested that:
+- The worksheet repeats the draw, and has the number of points that each holding hit. Every cell is
+  compared with the separate implementation.
+- A second run gives the same files, and the order of the holdings' rows doesn't change the sample.
+
+### The amounts add up
+It's proved that the sampled total is that of the selected holdings, and that the sampled and unsampled
+totals add up exactly to the whole, in value and in number. The totals that the sheets and the record
+show are only tested.
+
+### Just the selected clients are asked, about their own holdings
+It's proved that:
 - Each selected client is assigned exactly one letter or, if marked for no mail, one follow-up and no
   letter. Nobody else is assigned either.
-- No `no_mail` row without holdings nearly matches a `send` client who has some. Which ids nearly
-  match, and which line is named, is only tested.
 - A letter or a follow-up is assigned its client's name and address, each of their holdings once, and
   no one else's.
-- Letters and follow-ups are each in order of client id, and no two are assigned the same reference.
+- No `no_mail` row without holdings nearly matches a `send` client who has some. Which ids nearly
+  match, and which line is named, is only tested.
 
-**Proved** of an evaluation:
+It's only tested that:
+- The letters, the lists and the record say what they should. The example's pack is compared byte for
+  byte. On generated holdings, the files have to agree with each other, and a letter mustn't change
+  with what other clients hold.
+- A name, an address and the reply address keep their lines in a letter, whatever splits them.
+
+### Each client has their own reference
+It's proved that:
+- Letters and follow-ups are each in order of client id, and no two are assigned the same reference.
+- Each sheet puts a client's own reference beside their id, provided that it's given this draw's
+  clients.
 - An answer is taken only if the reference that was read with it is empty or its client's own.
+
+It's only tested that:
+- A client has the same reference in their letter, the lists and results.csv.
+- References count up from L0001 and F0001, and each letter's table is headed by its own and no other.
+- On generated replies, answered or not, a run succeeds just if every filled-in reference is right.
+
+### The evaluation follows the record's steps
+It's proved that:
 - Each holding's status, difference and projection are exactly what the steps in record.txt give. So
   are the whole's counts, values and six figures. Differences in opposite directions never offset.
 - The agreed, different and open holdings add up to the sample, in number and in value.
@@ -187,59 +271,45 @@ Reading those files, putting the results into letters and sheets, and saving the
   whole has no upper limit.
 - In each direction, found ≤ projected ≤ upper limit, for each category and for the whole.
 
-**Proved** of the reminders:
+It's only tested that:
+- Each category's row is worked out from just that category's holdings. The calculation is the
+  whole's, which is proved.
+- results.csv has the right rows, and the files and printed lines say what they should. Every cell of
+  both sheets is compared with the separate implementation.
+- A figure is refused only if it's too large.
+- The upper limit has its 95% confidence, and only on eight books with known errors. It holds on four.
+  The other four are the cases that the record warns of.
+
+### Just those who owe an answer are reminded
+It's proved that:
 - With `--remind`, a client is assigned one reminder if they have a letter in the draw and a sampled
   holding with no answer. Nobody else is assigned one, and nobody two.
 - A client who is marked for no mail is never assigned one, and nobody is without `--remind`.
 - A reminder is assigned the same name, address, holdings and reference as its client's first letter.
   Given those, it reads the same whichever of the holdings were sampled.
 
-An evaluation and its reminders are proved against the draw that their own run repeats. Only the
-replies' rows tie it to the draw you mailed, so compare the two records.
+It's only tested that:
+- A reminder differs from the first letter by its one line alone, so that it shows the same reference
+  and nothing from the replies. On 200,000 holdings, each is compared with the pack's letter.
+- If the evaluation's record begins with the pack's, a reminder has its first letter's bank, date and
+  reply address.
+- The printed number of reminders is right, and `--remind` doesn't change the other three files.
 
-**Only tested:**
-- Reading the files, and refusing their mistakes. The draw relies on that for every holding to have a
-  plan and instructions, and for the totals to fit. On generated files of all three kinds, two stray
-  quotes that join rows have to be refused, in whichever rows and column they are.
-- That the seed, the bank's name and the reply address reach the pack as they were typed, and that none
-  of them can add a line to the record.
-- That a name, an address and the reply address keep their lines in a letter, whatever splits them.
-- That each letter and reminder is saved, once and under its own name. It's proved only that the run
-  makes a page for each one that's due, and no other.
-- What the letters, the lists and the record say. The example's pack is compared byte for byte. On
-  generated holdings, the files have to agree with each other, and a letter mustn't change with what
-  other clients hold.
-- That a client has the same reference in their letter, the lists and results.csv. Each sheet is
-  proved to put a client's own reference beside their id, provided that it's given this draw's clients.
-- That references count up from L0001 and F0001, and that each letter's table is headed by its own
-  reference and no other.
-- That the worksheet repeats the draw, and how many points each holding hit. Every cell is compared
-  with a separate implementation of the record's steps, on 200,000 holdings.
-- Reading the replies, matching their ids and refusing their mistakes, and that a figure is refused
-  only if it's too large. On generated replies, answered or not, a run has to succeed just if every
-  filled-in reference is right.
-- That each category's row is worked out from just that category's holdings. The calculation is the
-  whole's, which is proved.
-- The upper limit's 95% confidence, and only on eight books with known errors. It holds on four. The
-  other four are the cases that the record warns of.
-- Which rows results.csv has, and what the evaluation's files and printed lines say. Every cell of
-  both sheets is compared with a separate implementation, on 200,000 holdings.
-- That a reminder differs from the first letter by its one line alone, so that it shows the same
-  reference and nothing from the replies. On 200,000 holdings, each is compared with the pack's letter.
-- That if the evaluation's record begins with the pack's, a reminder has its first letter's bank, date
-  and reply address.
-- The printed number of reminders, and that `--remind` doesn't change the other three files.
-- That a second run gives the same files, and that the order of the holdings' rows doesn't change the
-  sample.
-- That a pack appears whole or not at all, through kills, power cuts, a failing disk and a second run
-  at the same time, that it never replaces another, and that only its owner can read it. A run
-  that's asked to stop leaves no unfinished files. An evaluation, with any reminders, is saved by
-  the same code.
+### The input is read as it was given, or refused
+It's only tested that:
+- The files are read correctly, the replies' ids are matched, and mistakes are refused. The draw relies
+  on that for every holding to have a plan and instructions, and for the totals to fit.
+- On generated holdings, mailing instructions and plans, two stray quotes that join rows are refused,
+  in whichever rows and column they are.
+- The seed, the bank's name and the reply address reach the pack as they were typed, and none of them
+  can add a line to the record.
 
-**Checked at run time:** arithmetic never overflows silently. The program can read only its
-inputs, and write only its output folder. It builds that in a private folder beside it, named
-.partial-tree-of-NAME. A killed run can leave client data there, until the next run into that output.
+### The output is saved whole or not at all
+It's proved that a run makes a page for each letter and reminder that's due, and no other.
 
-**Not checked:** how a letter or a reminder looks in print, whether your browser repeats the table's
-heading on each page, and whether the address fits your envelopes. Print a long one first, and have a
-native speaker read the wording in src/wording.stet.
+It's only tested that:
+- Each of those pages is saved, once and under its own name.
+- A pack appears whole or not at all, through kills, power cuts, a failing disk and a second run at the
+  same time. An evaluation, with any reminders, is saved by the same code.
+- A pack never replaces another, and only its owner can read it.
+- A run that's asked to stop leaves no unfinished files.
