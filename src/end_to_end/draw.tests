@@ -79,3 +79,22 @@ test "the example gives the pack and the results that are kept with it" with sce
     }
   })
 }
+
+test "a spreadsheet's export is read, and a sheet can put its mark inside a cell" with scenarios {
+  with_tool(() => {
+    write_file(
+      "holdings",
+      "\u{feff}Value_CHF;Client_ID;Holding_ID;Category;Description;Branch\r\n"
+        + "1’000.00; ann ;a1;Cash;Alpen N, nom. 100,-;ZH\r\n0.01;cy;c1;Cash;Konto;BE\r\n"
+        + "-200;bo;b1;Cash;Overdraft;GE\r\n0;ann;a2;Cash;Konto;ZH\r\n;;;;;\r\n",
+    )
+    write_file("plan", "category;interval;negative_interval;zero_every\r\nCash;1'000;200;1\r\n")
+    expect run_command("{command} --seed 2026-year-end --out pack") == CommandResult {
+      stdout: "Sampled 3 of 4 holdings, CHF 800.00 of 800.01.\n"
+        + "Letters: 1. No-mail clients to follow up: 1.\n",
+    }
+
+    expect rows_of(saved("pack/selection.csv"))[0]
+      == "L0001;ann;a1;Cash;Alpen N, nom. 100,'-;1000.00;"
+  })
+}

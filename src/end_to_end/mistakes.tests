@@ -1,8 +1,8 @@
 // A mistake in a file is reported with its line, and nothing is saved.
 import server/scenarios { CommandResult, read_file, run_command, write_file }
 import ./harness {
-  command, draw_from, evaluate_example, files_under, holdings_file, mailing_file, plan_file, saved,
-  with_example, with_tool,
+  command, draw_from, evaluate_example, example_draw, files_under, holdings_file, mailing_file,
+  plan_file, saved, with_example, with_tool,
 }
 
 test "a mistake names its file and line, and nothing is saved" with scenarios {
@@ -97,5 +97,23 @@ test "an address with many commas needn't have its lines joined" with scenarios 
     }
 
     expect saved("pack/letters/L0001.html").contains("<div>{street}</div><div>{town}</div>")
+  })
+}
+
+test "two columns of the same name are refused, even if nothing reads them" with scenarios {
+  with_example(() => {
+    write_file(
+      "replies",
+      """
+        client_id,holding_id,value_chf,confirmed_chf,comment,Comment
+        C1001,1001-20,1246000.00,1246000.00,signed,filed
+        """,
+    )
+    expect run_command("{example_draw} --replies replies --out results") == CommandResult {
+      exit_code: 1,
+      stderr: "letterpack: replies: line 1: two columns have the same name\n",
+    }
+
+    expect files_under("results").is_empty()
   })
 }

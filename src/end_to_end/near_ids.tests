@@ -1,8 +1,10 @@
 // A no_mail row is refused if it seems to be meant for a client whose id it nearly has.
 import server/scenarios { CommandResult, run_command, write_file }
-import ../mailing
 import ../fixtures { columns_of }
-import ./harness { draw_from, example_draw, files_under, saved, with_example, with_tool }
+import ../mailing
+import ./harness {
+  draw_from, evaluate_example, example_draw, files_under, saved, with_example, with_tool,
+}
 
 fn near_miss_on(line: Int) -> CommandResult {
   CommandResult {
@@ -105,5 +107,22 @@ test "a run is refused just if a no_mail row could be meant for a client who tak
     } else {
       expect ran.exit_code == 0
     }
+  })
+}
+
+test "the first of two near misses is named, but a mistake in the holdings comes before it"
+    with scenarios {
+  with_example(() => {
+    first = "c1005,Jane Example,\"1 Example Square\nLondon\",en,no_mail,\n"
+    second = "c1001,Anna Muster,,de,no_mail,\n"
+    write_file("mailing", saved("mailing").replace("C1003,", "{first}C1003,") + second)
+    expect evaluate_example("", "--out results") == near_miss_on(line: 6)
+    write_file("holdings", "{saved("holdings")}C1006,1006-02,cash,Sparkonto EUR,,5.00\n")
+    expect run_command("{example_draw} --out pack") == CommandResult {
+      exit_code: 1,
+      stderr: "letterpack: holdings: line 16: the plan has no category cash\n",
+    }
+
+    expect files_under("results").is_empty() and files_under("pack").is_empty()
   })
 }

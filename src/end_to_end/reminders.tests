@@ -1,5 +1,5 @@
 // Who is reminded with --remind, and what their reminder says.
-import server/scenarios { CommandResult, run_command }
+import server/scenarios { CommandResult, run_command, write_file }
 import ../fixtures { columns_of }
 import ./harness {
   evaluate_example, example_draw, example_sampled, files_under, reminders_in, saved, with_example,
@@ -117,5 +117,36 @@ test "a no-mail client's open holdings call for no reminder" with scenarios {
       .ends_with("\nReminders: 4.\n")
     expect columns_of(saved("first/results.csv"), ["reference", "status"]).has("F0001;open")
     expect reminders_in("first") == ["L0001.html", "L0002.html", "L0003.html", "L0004.html"]
+  })
+}
+
+test "an answer whose row is left out is open again, and its client is reminded" with scenarios {
+  with_example(() => {
+    rows = saved("replies").lines().filter(row => not row.contains("L0001"))
+    write_file("replies", rows.join("\n"))
+    expect run_command("{example_draw} --replies replies --remind --out results") == CommandResult {
+      stdout: example_sampled
+        + "Agreed: 2. Different: 4. Open: 1. Extra: 1.\n"
+        + "Books too high: found CHF 12'866.50, projected 30'489.10, upper limit not yet known.\n"
+        + "Books too low: found CHF 163.00, projected 188.00, upper limit not yet known.\n"
+        + "Reminders: 1.\n",
+    }
+
+    expect reminders_in("results") == ["L0001.html"]
+  })
+}
+
+test "a file with no holdings calls for no reminders" with scenarios {
+  with_example(() => {
+    write_file("holdings", saved("holdings").lines()[0])
+    expect evaluate_example("", "--remind --out results") == CommandResult {
+      stdout: "Sampled 0 of 0 holdings, CHF 0.00 of 0.00.\n"
+        + "Agreed: 0. Different: 0. Open: 0. Extra: 0.\n"
+        + "Books too high: found CHF 0.00, projected 0.00, upper limit 0.00.\n"
+        + "Books too low: found CHF 0.00, projected 0.00, upper limit 0.00.\n"
+        + "Reminders: 0.\n",
+    }
+
+    expect files_under("results").keys().sorted() == ["evaluation.csv", "record.txt", "results.csv"]
   })
 }
